@@ -1,0 +1,15 @@
+# Notes
+
+## Open questions about the spec
+- **Should a compound that's in the dictionary itself be split?** Today it isn't: one part is the fewest, so it's printed whole, with no marker. To have it split, leave it out of the dictionary.
+- **Is "SS" the capital of "ß"?** Today it isn't. Case is compared one letter with one letter, by Unicode's simple folding, so "Maße" and "Masse" stay apart, and "STRASSE" needs the entry "strasse". There are no rules for a particular language, so Turkish "İ" doesn't match "i".
+- **What if splits also tie on the first part?** Today the one with the fewest linking letters after that part wins, and the rest of the word is chosen by the same rules. The order of the dictionary and of the links never matters.
+
+## Rules that must always hold
+1. The parts and linking letters, in order, spell exactly my word.
+2. Every part is in my dictionary, and every link is on my list, whatever their case.
+3. A link only ever stands between two parts: never first, last or beside another link.
+4. No valid split has fewer parts than the one I get.
+5. Among the splits with the fewest parts, I get one with the longest first part.
+6. A word is marked only if it has no valid split, and then it's left unchanged.
+7. Each line that I pass gets one line back, in the same order.
