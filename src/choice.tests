@@ -1,0 +1,56 @@
+fn part_at(start: Size, end: Size) -> Piece { Piece { kind: :part, start, end } }
+fn link_at(start: Size, end: Size) -> Piece { Piece { kind: :link, start, end } }
+
+// Checks the choice with the pieces found in both orders.
+fn expect_choice(word_size: Size, chosen: [Piece], others: [Piece]) {
+  found = chosen + others
+  expect best_split(word_size, found) == some(copy chosen)
+  expect best_split(word_size, found.reversed()) == some(copy chosen)
+}
+
+test "the parts have to cover the whole word" {
+  expect_choice(5, [part_at(0, 2), part_at(2, 5)], others: [part_at(1, 5), part_at(0, 4)])
+  expect best_split(5, [part_at(0, 2), part_at(3, 5)]) is none
+  expect best_split(5, [part_at(0, 3), part_at(2, 5)]) is none
+  expect best_split(5, []) is none
+  expect best_split(0, []) is none
+}
+
+test "a link only stands between two parts" {
+  expect_choice(3, [part_at(0, 1), link_at(1, 2), part_at(2, 3)], others: [])
+  expect best_split(1, [link_at(0, 1)]) is none
+  expect best_split(2, [link_at(0, 1), part_at(1, 2)]) is none
+  expect best_split(2, [part_at(0, 1), link_at(1, 2)]) is none
+  expect best_split(4, [part_at(0, 1), link_at(1, 2), link_at(2, 3), part_at(3, 4)]) is none
+}
+
+test "fewer parts beat a longer first part" {
+  expect_choice(5, [part_at(0, 1), part_at(1, 5)], others: [
+    part_at(0, 3),
+    part_at(3, 4),
+    part_at(4, 5),
+  ])
+}
+
+test "a link doesn't count as a part" {
+  expect_choice(3, [part_at(0, 1), link_at(1, 2), part_at(2, 3)], others: [part_at(1, 2)])
+}
+
+test "a tie goes to the longest first part, even if it needs a link" {
+  expect_choice(4, [part_at(0, 2), link_at(2, 3), part_at(3, 4)], others: [
+    part_at(0, 1),
+    part_at(1, 4),
+  ])
+}
+
+test "a further tie goes to the fewest linking letters, and then the longest next part" {
+  expect_choice(3, [part_at(0, 1), part_at(1, 3)], others: [link_at(1, 2), part_at(2, 3)])
+  expect_choice(4, [part_at(0, 1), link_at(1, 2), part_at(2, 4)], others: [
+    link_at(1, 3),
+    part_at(3, 4),
+  ])
+  expect_choice(4, [part_at(0, 1), part_at(1, 3), part_at(3, 4)], others: [
+    part_at(1, 2),
+    part_at(2, 4),
+  ])
+}
