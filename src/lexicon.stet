@@ -1,0 +1,53 @@
+// Finds every dictionary part and every link that occurs in a word, whatever its case.
+import unicode
+import extra/multi_search { Searcher }
+import ./choice { Piece }
+
+pub type Lexicon { parts: Searcher, links: Searcher }
+
+// The search tables would be larger than multi_search allows.
+pub data TooLarge {}
+
+// Whitespace around an entry is dropped, and blank entries are ignored.
+pub fn Lexicon.new(parts: [Text], links: [Text]) -> Lexicon {
+  Lexicon { parts: searcher_for(parts), links: searcher_for(links) }
+}
+
+// The searcher's own `ignore_case` only knows ASCII, so both entries and words are folded here.
+fn searcher_for(entries: [Text]) -> Searcher {
+  folded = entries.map(entry => unicode.fold_simple(unicode.trim(entry)))
+  needles = folded.map(entry => entry.bytes).filter(needle => not needle.is_empty())
+  multi_search.compile(needles, :overlapping, ignore_case: false) else fail TooLarge {}
+}
+
+// Returns every occurrence, including those that overlap. The offsets are those of `word` itself.
+pub fn Lexicon.find_in(self, word: Str) -> List<Piece> {
+  folded = fold(word)
+  var found = List<Piece>()
+  folded.find_all(@parts, :part, edit found)
+  folded.find_all(@links, :link, edit found)
+  found
+}
+
+// A word with its case folded. That can change a letter's size in bytes, as from "ẞ" to "ß", so
+// `origins` gives the offset in the original word for each offset in `text`, including its end.
+data FoldedWord { text: Text, origins: List<Size> }
+
+fn fold(word: Str) -> FoldedWord {
+  var text = "", origins = List<Size>()
+  for (offset, letter) in unicode.char_indices(word) {
+    text.push_char(unicode.fold_char(letter))
+    origins.grow_to(text.size, offset)
+  }
+
+  origins.push(word.size)
+  FoldedWord { text, origins }
+}
+
+// Entries are valid UTF-8, so no match starts or ends inside a letter.
+fn FoldedWord.find_all(self, searcher: Searcher, kind: choice.Kind, edit found: List<Piece>) {
+  searcher.each_end(@text, (end, index) => {
+    start = end - searcher.needle_size(index)
+    found.push(Piece { kind, start: @origins[start], end: @origins[end] })
+  })
+}

@@ -1,0 +1,89 @@
+// Returns the text of each piece of one kind, in order of position, without repeats.
+fn found_texts(lexicon: Lexicon, word: Str, kind: choice.Kind) -> List<Text> {
+  var pieces = lexicon.find_in(word).filter(piece => piece.kind == kind)
+  pieces.sort_by(piece => (piece.start, piece.end))
+  pieces.dedup()
+  pieces.map(piece => copy word[piece.start..piece.end])
+}
+
+test "parts that overlap or nest are all found" {
+  lexicon = Lexicon(["wach", "wachs", "stube", "tube", "ach", "haus"], ["s"])
+  expect found_texts(lexicon, "wachstube", :part) == ["wach", "wachs", "ach", "stube", "tube"]
+  expect found_texts(lexicon, "wachstube", :link) == ["s"]
+}
+
+test "an entry may be both a part and a link" {
+  lexicon = Lexicon(["er"], ["er"])
+  expect found_texts(lexicon, "eier", :part) == ["er"]
+  expect found_texts(lexicon, "eier", :link) == ["er"]
+}
+
+test "case is ignored in any alphabet" {
+  lexicon = Lexicon(["ÖL", "ПАР", "οδος"], ["О"])
+  expect found_texts(lexicon, "Heizöl", :part) == ["öl"]
+  expect found_texts(lexicon, "паровоз", :part) == ["пар"]
+  expect found_texts(lexicon, "паровоз", :link) == ["о", "о"]
+  expect found_texts(lexicon, "ΟΔΟΣ", :part) == ["ΟΔΟΣ"]
+}
+
+test "offsets stay right when folding makes a letter shorter or longer" {
+  lexicon = Lexicon(["fuß", "ball", "ⱥ"], [])
+  expect found_texts(lexicon, "FUẞBALL", :part) == ["FUẞ", "BALL"]
+  expect found_texts(lexicon, "ȺballȺ", :part) == ["Ⱥ", "ball", "Ⱥ"]
+}
+
+test "different letters don't match" {
+  lexicon = Lexicon(["maße", "bär"], [])
+  expect lexicon.find_in("MASSE").is_empty()
+  expect lexicon.find_in("bar").is_empty()
+}
+
+test "blank entries, and whitespace around an entry, are ignored" {
+  lexicon = Lexicon(["", " rat\t", "\u{a0}"], [" "])
+  expect lexicon.find_in("a rat") == [Piece { kind: :part, start: 2, end: 5 }]
+  expect Lexicon([], []).find_in("rat").is_empty()
+}
+
+// A few letters, so that entries often overlap. Those of one `family` differ only in case.
+table Letter | text: Str  | family: Int {
+  small_k    | "k"        | 0
+  capital_k  | "K"        | 0
+  kelvin     | "\u{212a}" | 0
+  small_a    | "ⱥ"        | 1
+  capital_a  | "Ⱥ"        | 1
+}
+
+type Entry = List<Letter> where 1 <= it.size <= 3
+
+fn spelled(letters: [Letter]) -> Text { letters.map(letter => letter.text).join("") }
+fn families(letters: [Letter]) -> List<Int> { letters.map(letter => letter.family) }
+
+test "finds just what trying every stretch of the word finds" (
+  parts: List<Entry>,
+  links: List<Entry>,
+  word: List<Letter>,
+) {
+  var expected = Set<Piece>()
+  for from in 0..word.size {
+    for upto in from + 1..=min(from + 3, word.size) {
+      stretch = families(word[from..upto])
+      (start, end) = (spelled(word[..from]).size, spelled(word[..upto]).size)
+      if parts.any(entry => families(entry) == stretch) {
+        expected.add(Piece { kind: :part, start, end })
+      }
+
+      if links.any(entry => families(entry) == stretch) {
+        expected.add(Piece { kind: :link, start, end })
+      }
+    }
+  }
+
+  lexicon = Lexicon(parts.map(entry => spelled(entry)), links.map(entry => spelled(entry)))
+  expect Set.of(lexicon.find_in(spelled(word))) == expected
+}
+
+test "an entry of any letters is found in itself" (entry: Text) {
+  word = unicode.trim(entry)
+  if word.is_empty() { return }
+  expect Lexicon([entry], []).find_in(word) == [Piece { kind: :part, start: 0, end: word.size }]
+}
