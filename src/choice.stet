@@ -1,5 +1,6 @@
 // Chooses the best split of a word, from the parts and links that were found in it. This module
 // sees only their positions, and never the letters.
+part proofs/choice
 
 pub type Kind = part | link
 
@@ -15,24 +16,79 @@ data Endings {
   any_first: List<Ending?>,   // for after a part
 }
 
+// Whether `pieces` is a valid split of a word, made of pieces that were `found` in it.
+pub spec fn is_split(pieces: [Piece], word_size: Int, found: [Piece]) -> Bool {
+  is_ending(pieces, word_size, found) and pieces[0].kind is :part and pieces[0].start == 0
+}
+
+// Whether `pieces` runs to the word's end with no gap or overlap, and has a part after each link.
+pub spec fn is_ending(pieces: [Piece], word_size: Int, found: [Piece]) -> Bool {
+  is_chain(pieces, found)
+    and pieces[pieces.size - 1].kind is :part
+    and pieces[pieces.size - 1].end == word_size
+}
+
+pub spec fn is_chain(pieces: [Piece], found: [Piece]) -> Bool {
+  pieces.size > 0 and (every piece in pieces { found.has(piece) }) and every i in 1..pieces.size {
+    pieces[i - 1].end == pieces[i].start
+      and (pieces[i - 1].kind is :part or pieces[i].kind is :part)
+  }
+}
+
+pub spec fn part_count(pieces: [Piece]) -> Int { pieces.count(piece => piece.kind is :part) }
+
 // Returns the split with the fewest parts, and of those the one with the longest first part, or
 // none if the word has no split. `found` may be in any order, and may have repeats.
 pub fn best_split(word_size: Size, found: [Piece]) -> List<Piece>? {
   require every piece in found { piece.end <= word_size }
+  claim if result is some(chosen) { is_split(chosen, word_size, found) }
 
-  endings = best_endings(word_size, found.sorted_by(piece => piece.start))
-  endings.follow(try endings.part_first[0])
+  // If the word has any valid split then one is chosen, and no other is better.
+  claim every other: List<Piece> {
+    if is_split(other, word_size, found) {
+      result is some(chosen)
+        and part_count(chosen) <= part_count(other)
+        and if part_count(chosen) == part_count(other) { chosen[0].end >= other[0].end }
+    }
+  }
+
+  by_start = found.sorted_by(piece => piece.start)
+  endings = best_endings(word_size, by_start)
+  prove every piece in found { by_start.has(piece) }
+  prove every piece in by_start { found.has(piece) }
+  prove endings.is_sound(word_size, found)
+  prove endings.has_tried_all(word_size, found)
+  prove every other: List<Piece> {
+    if is_split(other, word_size, found) {
+      endings.part_first[0] is some(best) and best.is_as_good_as(other[0], part_count(other))
+    }
+  } by {
+    no_ending_is_missed(endings, word_size, found, other)
+  }
+
+  ending = try endings.part_first[0]
+  endings.follow(ending, proof_only(word_size), proof_only(found))
 }
 
 // Works from the end of the word to its start, so that the endings after a piece are final by the
 // time that the piece is tried.
 fn best_endings(word_size: Size, by_start: [Piece]) -> Endings {
+  proved require every piece in by_start { piece.end <= word_size }
+  proved require every i in 0..by_start.size {
+    every j in i..by_start.size { by_start[i].start <= by_start[j].start }
+  }
+
+  claim result.is_sound(word_size, by_start) and result.has_tried_all(word_size, by_start)
+
   var endings = Endings {
     part_first: List.filled(word_size + 1, none),
     any_first: List.filled(word_size + 1, none),
   }
 
-  for piece in reverse by_start {
+  for at, piece in reverse by_start {
+    invariant endings.is_sound(word_size, by_start[at..])
+    invariant endings.has_tried_all(word_size, by_start[at..])
+
     ending = endings.starting_with(piece, word_size) else continue
     keep_better(edit endings.any_first[piece.start], ending)
     if piece.kind is :part { keep_better(edit endings.part_first[piece.start], ending) }
@@ -74,9 +130,24 @@ fn Ending.is_better_than(self, other: Ending) -> Bool {
 }
 
 // Returns all the pieces of an ending.
-fn Endings.follow(self, ending: Ending) -> List<Piece> {
+fn Endings.follow(
+  self,
+  ending: Ending,
+  word_size: ProofOnly<Size>,
+  found: ProofOnly<[Piece]>,
+) -> List<Piece> {
+  proved require @is_sound(word_size, found) and @leads_to_end(ending, word_size, found)
+  claim is_ending(result, word_size, found)
+  claim result[0] == ending.first and part_count(result) == ending.parts
+
   var pieces: List<Piece> = [ending.first], last = ending.first
   while @after(last) is some(rest) {
+    invariant is_chain(pieces, found)
+      and pieces[0] == ending.first
+      and pieces[pieces.size - 1] == last
+    invariant last.end <= word_size and @can_finish(last, word_size)
+    invariant part_count(pieces) + @parts_after(last) == ending.parts
+
     last = rest.first
     pieces.push(last)
   }

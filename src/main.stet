@@ -1,6 +1,8 @@
 // decompound --dictionary FILE [--links LIST] [WORDS]
 //
 // Reads a dictionary, and then answers each line of words as it arrives.
+must be proved
+
 import cli
 import io
 import unicode
