@@ -21,13 +21,15 @@ pub spec fn is_split(pieces: [Piece], word_size: Int, found: [Piece]) -> Bool {
   is_ending(pieces, word_size, found) and pieces[0].kind is :part and pieces[0].start == 0
 }
 
-// Whether `pieces` runs to the word's end with no gap or overlap, and has a part after each link.
+// Whether `pieces` is a chain whose last piece is a part that ends the word.
 pub spec fn is_ending(pieces: [Piece], word_size: Int, found: [Piece]) -> Bool {
   is_chain(pieces, found)
     and pieces[pieces.size - 1].kind is :part
     and pieces[pieces.size - 1].end == word_size
 }
 
+// Whether `pieces` were all found, and follow each other with no gap, overlap or two links in a
+// row.
 pub spec fn is_chain(pieces: [Piece], found: [Piece]) -> Bool {
   pieces.size > 0 and (every piece in pieces { found.has(piece) }) and every i in 1..pieces.size {
     pieces[i - 1].end == pieces[i].start
@@ -54,10 +56,6 @@ pub fn best_split(word_size: Size, found: [Piece]) -> List<Piece>? {
 
   by_start = found.sorted_by(piece => piece.start)
   endings = best_endings(word_size, by_start)
-  prove every piece in found { by_start.has(piece) }
-  prove every piece in by_start { found.has(piece) }
-  prove endings.is_sound(word_size, found)
-  prove endings.has_tried_all(word_size, found)
   prove every other: List<Piece> {
     if is_split(other, word_size, found) {
       endings.part_first[0] is some(best) and best.is_as_good_as(other[0], part_count(other))
@@ -86,8 +84,9 @@ fn best_endings(word_size: Size, by_start: [Piece]) -> Endings {
   }
 
   for at, piece in reverse by_start {
+    // Each entry is a real ending, and none of the pieces tried so far can improve on it.
     invariant endings.is_sound(word_size, by_start[at..])
-    invariant endings.has_tried_all(word_size, by_start[at..])
+      and endings.has_tried_all(word_size, by_start[at..])
 
     ending = endings.starting_with(piece, word_size) else continue
     keep_better(edit endings.any_first[piece.start], ending)
