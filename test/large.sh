@@ -1,0 +1,37 @@
+#!/bin/sh
+# Runs the built program, $PROGRAM, on large inputs whose answers are known.
+set -eu
+
+# 400,000 parts of six letters each, and 200,000 compounds of three. No part has the link "s", so
+# each compound has just one split.
+awk '
+function part(n,    text, i) {
+  n = n * 7919 % 64000000
+  for (i = 0; i < 6; i++) {
+    text = text substr("abcdefghijklmnopqrtu", n % 20 + 1, 1)
+    n = int(n / 20)
+  }
+  return text
+}
+BEGIN {
+  for (n = 0; n < 400000; n++) print part(n) > "parts"
+  for (n = 0; n < 200000; n++) {
+    a = toupper(part(n)); b = part(399999 - n); c = part(2 * n)
+    print a b "s" c > "words"
+    print a " + " b " + (s) + " c > "expected"
+  }
+}'
+"$PROGRAM" -d parts -l s words > out
+cmp expected out
+
+# Words of a million letters, with more splits than could ever be tried one by one. The second
+# only turns out to have none at its last letter.
+printf 'a\naa\naaa\naaaa\n' > parts
+awk 'BEGIN {
+  for (n = 0; n < 1000000; n++) printf "a" > "word"
+  for (n = 1; n < 250000; n++) printf "aaaa + " > "split"
+}'
+{ cat word; echo; cat word; echo b; } > words
+{ cat split; printf 'aaaa\n? '; cat word; echo b; } > expected
+"$PROGRAM" -d parts words > out
+cmp expected out
