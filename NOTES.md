@@ -13,3 +13,13 @@
 5. Among the splits with the fewest parts, I get one with the longest first part.
 6. A word is marked only if it has no valid split, and then it's left unchanged.
 7. Each line that I pass gets one line back, in the same order.
+
+## Other rules
+- Whitespace around a word, a part or a link is dropped. Whitespace inside one counts as a letter.
+- Blank parts and links are ignored, and a blank line of words gets a blank line back.
+- Lines may end with LF or CR LF, and a file may start with a byte-order mark. Output lines end with LF.
+- A dictionary that isn't UTF-8 is refused before any word is split. So is one whose search tables would take over 4 GB.
+- Text isn't normalized: "ü" doesn't match "u" followed by a combining mark.
+- An entry may be both a part and a link. Where it stands between two parts it's a link, since that makes fewer parts.
+- A link can't contain a comma.
+- Output isn't escaped, so it can be ambiguous if the dictionary or the links have " + ", parentheses or "? " in them.
