@@ -38,6 +38,20 @@ test "different letters don't match" {
   expect lexicon.find_in("bar").is_empty()
 }
 
+test "no language has its own rules, so a Turkish i doesn't match an English one" {
+  (entry, word) =
+    each(("i", "İ"), ("İ", "i"), ("I", "İ"), ("i\u{307}", "İ"), ("ı", "I"), ("I", "ı"))
+  expect Lexicon([entry], [entry]).find_in(word).is_empty()
+  expect found_texts(Lexicon([word], []), word, :part) == [word]
+}
+
+test "text isn't normalized" {
+  (composed, decomposed) = ("t\u{fc}r", "tu\u{308}r")
+  (entry, word) = each((composed, decomposed), (decomposed, composed), ("fi", "\u{fb01}"))
+  expect Lexicon([entry], [entry]).find_in(word).is_empty()
+  expect found_texts(Lexicon([word], []), word, :part) == [word]
+}
+
 test "blank entries, and whitespace around an entry, are ignored" {
   lexicon = Lexicon(["", " rat\t", "\u{a0}"], [" "])
   expect lexicon.find_in("a rat") == [Piece { kind: :part, start: 2, end: 5 }]

@@ -1,5 +1,5 @@
 // These tests run the real main on a simulated machine.
-import server/scenarios { CommandResult, run_command, start_command, write_file }
+import server/scenarios { CommandResult, becomes_true, run_command, start_command, write_file }
 
 fn with_tool(scene: fn()) {
   parts = "Stadt\nRat\nWahl\nStudent\n"
@@ -39,6 +39,39 @@ test "each line gets one line back, even a blank one" with scenarios {
   with_tool(() => {
     expect run_command("-d parts", input: "\n Stadtrat\t\n  \nStadt Rat\nRat\nRat\n")
       == printing("\nStadt + rat\n\n? Stadt Rat\nRat\nRat\n")
+  })
+}
+
+test "whitespace inside a part or a link counts as a letter" with scenarios {
+  with_tool(() => {
+    write_file("parts", "New York\nRat\n")
+    command = "-d parts -l 's s'"
+    expect run_command(command, input: "New Yorks srat") == printing("New York + (s s) + rat\n")
+
+    // The whitespace has to be the same, and neither side of it is an entry by itself.
+    for word in ["NewYork", "New  York", "New\tYork", "York", "Ratssrat", "Ratsrat", "Rat Rat"] {
+      expect run_command(command, input: word) == printing("? {word}\n")
+    }
+  })
+}
+
+test "whitespace of any script is dropped from around a word, a part and a link" with scenarios {
+  with_tool(() => {
+    write_file("parts", "\u{3000}Rat\u{a0}\n")
+    expect run_command("-d parts -l '\u{a0}s\u{3000}'", input: "\u{a0}Ratsrat\u{3000}\n\u{a0}\n")
+      == printing("Rat + (s) + rat\n\n")
+  })
+}
+
+test "each word is answered before the next is read" with scenarios {
+  with_tool(() => {
+    process = start_command("-d parts")
+    process.type_text("Stadtrat\nWahl")
+    expect becomes_true(1s, () => process.stdout() == "Stadt + rat\n")
+    process.type_text("rat\n")
+    expect becomes_true(1s, () => process.stdout() == "Stadt + rat\nWahl + rat\n")
+    process.close_input()
+    expect process.wait_for_exit(1s) == 0
   })
 }
 

@@ -37,6 +37,19 @@ cmp expected out
 expect_exit 2 "$PROGRAM" -d missing words
 expect_text err 'no such file or folder'
 
+# Answers that can't be written give exit code 2. That goes for a few, which are only written at the
+# end, and for endless ones, and it comes before the 1 for a damaged word.
+expect_exit 2 sh -c '"$PROGRAM" -d parts words > /dev/full'
+expect_text err 'decompound: "standard output": the disk is full'
+expect_exit 2 sh -c 'yes Stadtrat | timeout 30 "$PROGRAM" -d parts > /dev/full'
+expect_exit 2 sh -c '"$PROGRAM" -d parts damaged > /dev/full'
+expect_exit 2 sh -c '"$PROGRAM" -d parts words >&-'
+expect_text err 'decompound: "standard output"'
+
+# Words that can be opened but not read aren't taken for an empty list.
+expect_exit 2 sh -c '"$PROGRAM" -d parts < .'
+expect_text err 'decompound: "standard input"'
+
 # Another program can ask for one word at a time, and get each answer before it sends the next.
 mkfifo questions answers
 timeout 30 "$PROGRAM" -d parts < questions > answers &
