@@ -1,23 +1,20 @@
 // Finds every dictionary part and every link that occurs in a word, whatever its case.
 import unicode
-import extra/multi_search { Searcher }
 import ./choice { Piece }
+import ./search { Needles }
 
-pub type Lexicon { parts: Searcher, links: Searcher }
-
-// The search tables would be larger than multi_search allows.
-pub data TooLarge {}
+pub type Lexicon { parts: Needles, links: Needles }
 
 // Whitespace around an entry is dropped, and blank entries are ignored.
 pub fn Lexicon.new(parts: [Text], links: [Text]) -> Lexicon {
-  Lexicon { parts: searcher_for(parts), links: searcher_for(links) }
+  Lexicon { parts: needles_for(parts), links: needles_for(links) }
 }
 
-// The searcher's own `ignore_case` only knows ASCII, so both entries and words are folded here.
-fn searcher_for(entries: [Text]) -> Searcher {
-  folded = entries.map(entry => unicode.fold_simple(unicode.trim(entry)))
-  needles = folded.map(entry => entry.bytes).filter(needle => not needle.is_empty())
-  multi_search.compile(needles, :overlapping, ignore_case: false) else fail TooLarge {}
+// multi_search's own `ignore_case` only knows ASCII, so both entries and words are folded here.
+fn needles_for(entries: [Text]) -> Needles {
+  var folded = entries.map(entry => unicode.fold_simple(unicode.trim(entry)))
+  folded.retain(entry => not entry.is_empty())
+  Needles(folded)
 }
 
 // Returns every occurrence, including those that overlap. The offsets are those of `word` itself.
@@ -45,9 +42,8 @@ fn fold(word: Str) -> FoldedWord {
 }
 
 // Entries are valid UTF-8, so no match starts or ends inside a letter.
-fn FoldedWord.find_all(self, searcher: Searcher, kind: choice.Kind, edit found: List<Piece>) {
-  searcher.each_end(@text, (end, index) => {
-    start = end - searcher.needle_size(index)
-    found.push(Piece { kind, start: @origins[start], end: @origins[end] })
-  })
+fn FoldedWord.find_all(self, needles: Needles, kind: choice.Kind, edit found: List<Piece>) {
+  for span in needles.find_in(@text) {
+    found.push(Piece { kind, start: @origins[span.start], end: @origins[span.end] })
+  }
 }

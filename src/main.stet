@@ -7,6 +7,7 @@ import cli
 import io
 import unicode
 import ./lexicon { Lexicon }
+import ./search
 import ./splitter
 
 // Splits compound words into the fewest dictionary parts.
@@ -68,7 +69,7 @@ fn main() -> u8 {
       io.Error(reason) => io.report(2, "decompound: {reason}")
       NotUtf8(bad) =>
         io.report(2, "decompound: line {bad.line_number} of the dictionary isn't UTF-8")
-      lexicon.TooLarge(_) =>
+      search.TooLarge(_) =>
         io.report(2, "decompound: the dictionary is too large: searching it would take over 4 GB")
     }
   }
