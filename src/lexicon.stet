@@ -1,4 +1,6 @@
 // Finds every dictionary part and every link that occurs in a word, whatever its case.
+part proofs/lexicon
+
 import unicode
 import ./choice { Piece }
 import ./search { Needles }
@@ -31,10 +33,18 @@ pub fn Lexicon.find_in(self, word: Str) -> List<Piece> {
 data FoldedWord { text: Text, origins: List<Size> }
 
 fn fold(word: Str) -> FoldedWord {
-  var text = "", origins = List<Size>()
-  for (offset, letter) in unicode.char_indices(word) {
+  claim result.is_folding_of(word)
+
+  var text = "", origins = List<Size>(), offset = 0
+  for letter in word.chars {
+    invariant word.is_boundary(offset) and word.bytes[offset..] == _rest.bytes
+    invariant text.bytes == unicode.folded(word.bytes[..offset]) and origins.size == text.size
+    invariant maps_back(origins, text, word)
+
+    proof folded_next_letter(word, offset, letter)
     text.push_char(unicode.fold_char(letter))
     origins.grow_to(text.size, offset)
+    offset += letter.utf8_size()
   }
 
   origins.push(word.size)
