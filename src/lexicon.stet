@@ -2,30 +2,89 @@
 part proofs/lexicon
 
 import unicode
-import ./choice { Piece }
-import ./search { Needles }
+import unicode/forms
+import ./choice { Kind, Piece }
+import ./search { Needles, Span }
 
-pub type Lexicon { parts: Needles, links: Needles }
+pub type Lexicon {
+  // The entries that the user gave, without the whitespace around them, for claims to refer to.
+  pub readonly dictionary: ProofOnly<List<Str>>,
+  pub readonly link_list: ProofOnly<List<Str>>,
+  parts: Needles,
+  links: Needles,
+}
+  claim are_needles_for(@parts.texts, @dictionary) and are_needles_for(@links.texts, @link_list)
+
+// Whether `text` is a part in the dictionary, or a link on the list, whatever its case.
+pub spec fn Lexicon.lists(self, kind: Kind, text: [u8]) -> Bool {
+  match kind {
+    :part => is_listed(text, @dictionary)
+    :link => is_listed(text, @link_list)
+  }
+}
+
+spec fn is_listed(text: [u8], entries: [Str]) -> Bool {
+  text.size > 0 and any entry in entries { unicode.folded(entry) == unicode.folded(text) }
+}
+
+// Whether `piece` covers whole letters of the word, and those are listed as its kind.
+pub spec fn Lexicon.occurs_in(self, word: Str, piece: Piece) -> Bool {
+  word.is_boundary(piece.start)
+    and word.is_boundary(piece.end)
+    and @lists(piece.kind, word.bytes[piece.start..piece.end])
+}
+
+// Whether multi_search reports every match. This is only tested, in search.tests.
+pub spec fn Lexicon.search_misses_nothing(self) -> Bool {
+  @parts.misses_nothing() and @links.misses_nothing()
+}
 
 // Whitespace around an entry is dropped, and blank entries are ignored.
 pub fn Lexicon.new(parts: [Text], links: [Text]) -> Lexicon {
-  Lexicon { parts: needles_for(parts), links: needles_for(links) }
+  claim if succeeds { result.dictionary == parts.map(part => unicode.trim(part)) }
+  claim if succeeds { result.link_list == links.map(link => unicode.trim(link)) }
+
+  dictionary = parts.map(part => unicode.trim(part))
+  link_list = links.map(link => unicode.trim(link))
+  Lexicon {
+    dictionary: proof_only(dictionary),
+    link_list: proof_only(link_list),
+    parts: needles_for(dictionary),
+    links: needles_for(link_list),
+  }
 }
 
 // multi_search's own `ignore_case` only knows ASCII, so both entries and words are folded here.
-fn needles_for(entries: [Text]) -> Needles {
-  var folded = entries.map(entry => unicode.fold_simple(unicode.trim(entry)))
+fn needles_for(entries: [Str]) -> Needles {
+  claim if succeeds { are_needles_for(result.texts, entries) }
+
+  var folded = entries.map(entry => unicode.fold_simple(entry))
   folded.retain(entry => not entry.is_empty())
   Needles(folded)
 }
 
 // Returns every occurrence, including those that overlap. The offsets are those of `word` itself.
 pub fn Lexicon.find_in(self, word: Str) -> List<Piece> {
+  claim every piece in result { @occurs_in(word, piece) }
+  claim if @search_misses_nothing() {
+    every piece: Piece {
+      if @occurs_in(word, piece) { result.has(piece) }
+    }
+  }
+
   folded = fold(word)
-  var found = List<Piece>()
-  folded.find_all(@parts, :part, edit found)
-  folded.find_all(@links, :link, edit found)
-  found
+  parts = folded.find_all(@parts, :part, proof_only(word))
+  links = folded.find_all(@links, :link, proof_only(word))
+  prove every piece: Piece {
+    if @occurs_in(word, piece) {
+      folds_to_needle(word, piece, if piece.kind is :part { @parts } else { @links })
+    }
+  } by {
+    utf8_part(word, piece.start, piece.end)
+    folded_is_text(word.bytes[piece.start..piece.end])
+  }
+
+  parts + links
 }
 
 // A word with its case folded. That can change a letter's size in bytes, as from "ẞ" to "ß", so
@@ -52,8 +111,22 @@ fn fold(word: Str) -> FoldedWord {
 }
 
 // Entries are valid UTF-8, so no match starts or ends inside a letter.
-fn FoldedWord.find_all(self, needles: Needles, kind: choice.Kind, edit found: List<Piece>) {
-  for span in needles.find_in(@text) {
-    found.push(Piece { kind, start: @origins[span.start], end: @origins[span.end] })
+fn FoldedWord.find_all(self, needles: Needles, kind: Kind, word: ProofOnly<Str>) -> List<Piece> {
+  proved require @is_folding_of(word)
+  claim every piece in result { piece.kind == kind and folds_to_needle(word, piece, needles) }
+  claim every piece: Piece {
+    if needles.misses_nothing() and piece.kind == kind and folds_to_needle(word, piece, needles) {
+      result.has(piece)
+    }
+  } by {
+    stretch_is_a_match(self, word, needles, piece)
   }
+
+  spans = needles.find_in(@text)
+  pieces = spans.map(span => Piece { kind, start: @origins[span.start], end: @origins[span.end] })
+  prove every at, piece in pieces { folds_to_needle(word, piece, needles) } by {
+    match_is_in_word(self, word, needles, spans[at], piece)
+  }
+
+  pieces
 }

@@ -45,3 +45,102 @@ proof fn folded_next_letter(word: Str, offset: Int, letter: Char) {
   folded_join(word.bytes[..offset], "{letter}")
   prove word.bytes[..offset + letter.utf8_size()] == word.bytes[..offset] + "{letter}".bytes
 }
+
+spec fn are_needles_for(texts: [Text], entries: [Str]) -> Bool {
+  (every text in texts {
+    text.size > 0 and any entry in entries { text.bytes == unicode.folded(entry) }
+  })
+    and every entry in entries {
+      unicode.folded(entry).size == 0 or any text in texts { text.bytes == unicode.folded(entry) }
+    }
+}
+
+spec fn folds_to_needle(word: Str, piece: Piece, needles: Needles) -> Bool {
+  word.is_boundary(piece.start) and word.is_boundary(piece.end) and any needle in needles.texts {
+    needle.bytes == unicode.folded(word.bytes[piece.start..piece.end])
+  }
+}
+
+spec fn FoldedWord.leads_back(self, span: Span, piece: Piece) -> Bool {
+  span.end < @origins.size
+    and @origins[span.start] == piece.start
+    and @origins[span.end] == piece.end
+}
+
+proof fn folded_is_text(text: [u8]) {
+  require is_utf8(text)
+  claim is_utf8(unicode.folded(text))
+  claim (unicode.folded(text).size == 0) == (text.size == 0)
+
+  forms.mapping_matches_utf8(:fold, text)
+}
+
+// A stretch of the word folds to the stretch of the folded word between where its ends land.
+proof fn folded_stretch(word: Str, start: Int, end: Int) {
+  require word.is_boundary(start), word.is_boundary(end), start < end
+  claim folded_offset(word, start) < folded_offset(word, end) <= unicode.folded(word).size
+  claim unicode.folded(word)[folded_offset(word, start)..folded_offset(word, end)]
+    == unicode.folded(word.bytes[start..end])
+
+  spec bytes = word.bytes
+  utf8_part(bytes, 0, start)
+  utf8_part(bytes, start, end)
+  utf8_chars_cut(bytes, end)
+  folded_join(bytes[..start], bytes[start..end])
+  folded_join(bytes[..end], bytes[end..])
+  prove bytes[..start] + bytes[start..end] == bytes[..end]
+  prove bytes[..end] + bytes[end..] == bytes
+  folded_is_text(bytes[start..end])
+}
+
+proof fn match_is_in_word(
+  folded: FoldedWord,
+  word: Str,
+  needles: Needles,
+  span: Span,
+  piece: Piece,
+) {
+  require folded.is_folding_of(word),
+    needles.has_match_at(folded.text, span),
+    folded.leads_back(span, piece)
+  claim folds_to_needle(word, piece, needles)
+
+  prove every needle in needles.texts {
+    if needle.bytes == folded.text.bytes[span.start..span.end] {
+      folded.text.is_boundary(span.start) and folded.text.is_boundary(span.end)
+    }
+  } by {
+    utf8_match(folded.text, needle, span.start)
+  }
+
+  folded_stretch(word, piece.start, piece.end)
+}
+
+proof fn origin_is_restored(folded: FoldedWord, word: Str, offset: Int) {
+  require folded.is_folding_of(word), word.is_boundary(offset)
+  claim folded.origins.get(folded_offset(word, offset)) == some(offset)
+
+  spec bytes = word.bytes
+  spec at = folded_offset(word, offset)
+  utf8_chars_cut(bytes, offset)
+  folded_join(bytes[..offset], bytes[offset..])
+  prove bytes[..offset] + bytes[offset..] == bytes
+  folded_is_text(bytes[offset..])
+  prove not is_continuation_byte(folded.text, at)
+  spec origin = folded.origins[at]
+  if origin < offset { folded_stretch(word, origin, offset) }
+  if offset < origin { folded_stretch(word, offset, origin) }
+}
+
+proof fn stretch_is_a_match(folded: FoldedWord, word: Str, needles: Needles, piece: Piece) {
+  require folded.is_folding_of(word), folds_to_needle(word, piece, needles)
+  claim any span: Span {
+    needles.has_match_at(folded.text, span) and folded.leads_back(span, piece)
+  }
+
+  folded_stretch(word, piece.start, piece.end)
+  origin_is_restored(folded, word, piece.start)
+  origin_is_restored(folded, word, piece.end)
+  spec span = Span { start: folded_offset(word, piece.start), end: folded_offset(word, piece.end) }
+  prove needles.has_match_at(folded.text, span) and folded.leads_back(span, piece)
+}
