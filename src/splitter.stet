@@ -1,5 +1,7 @@
 // Splits a word into pieces of its own text, and words the answer.
-import ./choice
+part proofs/splitter
+
+import ./choice { Piece }
 import ./lexicon { Lexicon }
 
 // What's printed before a word that can't be split.
@@ -10,6 +12,29 @@ data Segment { kind: choice.Kind, text: Str }
 
 spec fn spelling(segments: [Segment]) -> [u8] { segments.flat_map(segment => segment.text.bytes) }
 
+// The spec's rules for a split: it spells the word, it has only dictionary parts and listed links,
+// and each link has a part on both sides.
+spec fn is_valid(segments: [Segment], lexicon: Lexicon, word: Str) -> Bool {
+  segments.size > 0 and spelling(segments) == word.bytes and every at, segment in segments {
+    lexicon.lists(segment.kind, segment.text)
+      and if segment.kind is :link {
+        0 < at < segments.size - 1
+          and segments[at - 1].kind is :part
+          and segments[at + 1].kind is :part
+      }
+  }
+}
+
+spec fn part_count(segments: [Segment]) -> Int { segments.count(segment => segment.kind is :part) }
+
+// Whether `chosen` has fewer parts than `other`, or as few and a first part that's no shorter.
+spec fn is_as_good_as(chosen: [Segment], other: [Segment]) -> Bool {
+  chosen.size > 0
+    and other.size > 0
+    and part_count(chosen) <= part_count(other)
+    and if part_count(chosen) == part_count(other) { chosen[0].text.size >= other[0].text.size }
+}
+
 // Returns the best split, as in "Stadt + rat + (s) + wahl", or else the marker and the word.
 pub fn describe(lexicon: Lexicon, word: Str) -> Text {
   segments = split(lexicon, word) else return "{marker}{word}"
@@ -17,25 +42,31 @@ pub fn describe(lexicon: Lexicon, word: Str) -> Text {
 }
 
 fn split(lexicon: Lexicon, word: Str) -> List<Segment>? {
-  // Nothing of the word is lost, repeated or changed.
-  claim if result is some(segments) { spelling(segments) == word.bytes }
+  claim if result is some(chosen) { is_valid(chosen, lexicon, word) }
 
-  // A link has a part on each side.
-  claim if result is some(segments) {
-    every at, segment in segments {
-      if segment.kind is :link {
-        0 < at < segments.size - 1
-          and segments[at - 1].kind is :part
-          and segments[at + 1].kind is :part
-      }
+  // If the word has any valid split then one is chosen, and no other is better.
+  claim every other: List<Segment> {
+    if lexicon.search_misses_nothing() and is_valid(other, lexicon, word) {
+      result is some(chosen) and is_as_good_as(chosen, other)
     }
   }
 
-  pieces = try choice.best_split(word.size, lexicon.find_in(word))
+  found = lexicon.find_in(word)
+  best = choice.best_split(word.size, found)
+  prove every other: List<Segment> {
+    if lexicon.search_misses_nothing() and is_valid(other, lexicon, word) {
+      best is some(pieces) and beats(pieces, other)
+    }
+  } by {
+    valid_split_was_found(other, lexicon, word, found)
+  }
+
+  pieces = try best
   var segments = List<Segment>()
   for at, piece in pieces {
-    invariant segments.size == at and every i in 0..at { segments[i].kind == pieces[i].kind }
+    invariant segments.size == at and every i in 0..at { segments[i].is_cut_at(pieces[i], word) }
     invariant spelling(segments) == word.bytes[..if at == 0 { 0 } else { pieces[at - 1].end }]
+    invariant part_count(segments) == choice.part_count(pieces[..at])
 
     segments.push(Segment { kind: piece.kind, text: word[piece.start..piece.end] })
   }
