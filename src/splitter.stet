@@ -35,8 +35,42 @@ spec fn is_as_good_as(chosen: [Segment], other: [Segment]) -> Bool {
     and if part_count(chosen) == part_count(other) { chosen[0].text.size >= other[0].text.size }
 }
 
+spec fn written(segments: [Segment]) -> [u8] {
+  segments
+    .map(segment => if segment.kind is :link {
+      "({segment.text})".bytes
+    } else {
+      segment.text.bytes
+    })
+    .join(" + ")
+}
+
+// Whether `answer` shows a valid split that no other beats.
+pub spec fn shows_best_split(answer: [u8], lexicon: Lexicon, word: Str) -> Bool {
+  any chosen: List<Segment> {
+    is_valid(chosen, lexicon, word) and answer == written(chosen) and every other: List<Segment> {
+      if lexicon.search_misses_nothing() and is_valid(other, lexicon, word) {
+        is_as_good_as(chosen, other)
+      }
+    }
+  }
+}
+
+// Whether `answer` is the word, marked and unchanged, and the word has no valid split.
+pub spec fn shows_no_split(answer: [u8], lexicon: Lexicon, word: Str) -> Bool {
+  answer == "? {word}".bytes and every other: List<Segment> {
+    if lexicon.search_misses_nothing() { not is_valid(other, lexicon, word) }
+  }
+}
+
 // Returns the best split, as in "Stadt + rat + (s) + wahl", or else the marker and the word.
 pub fn describe(lexicon: Lexicon, word: Str) -> Text {
+  claim shows_best_split(result, lexicon, word) or shows_no_split(result, lexicon, word)
+
+  // Whatever the entries hold, an answer can't be blank or put the lines after it out of step.
+  claim result.size > 0
+  claim if not word.has('\n') { not result.has('\n') }
+
   segments = split(lexicon, word) else return "{marker}{word}"
   segments.map(segment => segment.label()).join(" + ")
 }
