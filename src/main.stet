@@ -32,23 +32,46 @@ fn read_dictionary(path: Path) -> List<Text> {
   entries
 }
 
+spec fn is_answer_to(line: [u8], answer: [u8], lexicon: Lexicon) -> Bool {
+  if line.size > Size.max_items() { return false }
+  text = line.utf8() else return answer == "? ".bytes + line
+  word = unicode.trim(text)
+  if word.is_empty() { return answer.size == 0 }
+  splitter.shows_best_split(answer, lexicon, word) or splitter.shows_no_split(answer, lexicon, word)
+}
+
+// Claims can't name a callback's calls, so all output has to go through here.
+fn print_line(answer: [u8], print: fn([u8]) fails io.Error) {
+  print(answer)
+  print("\n")
+}
+
 // Prints one line for each line of the input, and returns whether all of them were UTF-8.
 fn split_lines(lexicon: Lexicon, take input: io.Reader) -> Bool {
+  claim before print_line(answer, _) {
+    last io.Reader.read_line returned some(line) and is_answer_to(line, answer, lexicon)
+  }
+
+  claim before print_line(answer, _) { not answer.has('\n') }
+
+  // Each line is answered once, before the next is read, until the input ends.
+  claim before io.Reader.read_line(_, _) { print_line.calls.size == io.Reader.read_line.calls.size }
+  claim before print_line(_, _) { print_line.calls.size + 1 == io.Reader.read_line.calls.size }
+  claim if succeeds { last io.Reader.read_line returned none }
+
   var line_number = 0, is_all_text = true
   io.with_stdout(print => {
     while input.read_line() is some(line) {
       line_number += 1
       if line.utf8() is some(text) {
         word = unicode.trim(text)
-        if not word.is_empty() { print(splitter.describe(lexicon, word)) }
+        print_line(if word.is_empty() { "" } else { splitter.describe(lexicon, word) }, print)
       } else {
         // One damaged line shouldn't cost an indexer the rest of its list.
         Log.line("decompound: line {line_number} of the words isn't UTF-8")
         is_all_text = false
-        print(concat([splitter.marker, line]))
+        print_line(concat([splitter.marker, line]), print)
       }
-
-      print("\n")
     }
   })
 
