@@ -95,6 +95,8 @@ fn fold(word: Str) -> FoldedWord {
   claim result.is_folding_of(word)
 
   var text = "", origins = List<Size>(), offset = 0
+  text.reserve(word.size)
+  origins.reserve(word.size + 1)
   for letter in word.chars {
     invariant word.is_boundary(offset) and word.bytes[offset..] == _rest.bytes
     invariant text.bytes == unicode.folded(word.bytes[..offset]) and origins.size == text.size
