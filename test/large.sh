@@ -35,3 +35,17 @@ awk 'BEGIN {
 { cat split; printf 'aaaa\n? '; cat word; echo b; } > expected
 "$PROGRAM" -d parts words > out
 cmp expected out
+
+# The search tables take 4 bytes for each byte value in use, for each prefix of an entry. Here
+# that's over 100 values and 12 million prefixes, so the dictionary is refused before any word is
+# split.
+LC_ALL=C awk 'BEGIN {
+  for (n = 33; n < 127; n++) printf "%c\n", n
+  for (n = 128; n < 192; n++) printf "%c%c%c\n", 228, 184, n
+  for (n = 0; n < 1200000; n++) printf "aaaaaaaaaa"
+}' > parts
+code=0
+echo a | "$PROGRAM" -d parts > out 2> err || code=$?
+echo 'decompound: the dictionary is too large: searching it would take over 4 GB' | cmp - err
+[ "$code" = 2 ] || { echo "expected exit code 2, but got $code"; exit 1; }
+cmp /dev/null out
