@@ -34,7 +34,7 @@ pub spec fn Lexicon.occurs_in(self, word: Str, piece: Piece) -> Bool {
     and @lists(piece.kind, word.bytes[piece.start..piece.end])
 }
 
-// Whether multi_search reports every match. This is only tested, in search.tests.
+// Whether the byte-for-byte search reports every match. This is only tested, in search.tests.
 pub spec fn Lexicon.search_misses_nothing(self) -> Bool {
   @parts.misses_nothing() and @links.misses_nothing()
 }
@@ -75,12 +75,13 @@ pub fn Lexicon.find_in(self, word: Str) -> List<Piece> {
   folded = fold(word)
   parts = folded.find_all(@parts, :part, proof_only(word))
   links = folded.find_all(@links, :link, proof_only(word))
+
+  // Only blank entries have no needle, and a piece never folds to a blank text.
   prove every piece: Piece {
     if @occurs_in(word, piece) {
       folds_to_needle(word, piece, if piece.kind is :part { @parts } else { @links })
     }
   } by {
-    utf8_part(word, piece.start, piece.end)
     folded_is_text(word.bytes[piece.start..piece.end])
   }
 

@@ -32,6 +32,8 @@ fn read_dictionary(path: Path) -> List<Text> {
   entries
 }
 
+// Whether `answer` is what a line of words should get back. No real line is too long for `utf8`,
+// but a proof's lists have no limit.
 spec fn is_answer_to(line: [u8], answer: [u8], lexicon: Lexicon) -> Bool {
   if line.size > Size.max_items() { return false }
   text = line.utf8() else return answer == "? ".bytes + line

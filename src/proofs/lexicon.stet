@@ -31,8 +31,6 @@ proof fn folded_join(a: [u8], b: [u8]) {
 
 proof fn folded_letter(letter: Char) {
   claim unicode.folded("{letter}") == "{unicode.fold_char(letter)}".bytes
-
-  utf8_one(Int(letter))
 }
 
 proof fn folded_next_letter(word: Str, offset: Int, letter: Char) {
@@ -40,12 +38,11 @@ proof fn folded_next_letter(word: Str, offset: Int, letter: Char) {
   claim unicode.folded(word.bytes[..offset + letter.utf8_size()])
     == unicode.folded(word.bytes[..offset]) + "{unicode.fold_char(letter)}".bytes
 
-  utf8_chars_cut(word, offset)
   folded_letter(letter)
   folded_join(word.bytes[..offset], "{letter}")
-  prove word.bytes[..offset + letter.utf8_size()] == word.bytes[..offset] + "{letter}".bytes
 }
 
+// Whether `texts` are the folded entries, leaving out only the blank ones.
 spec fn are_needles_for(texts: [Text], entries: [Str]) -> Bool {
   (every text in texts {
     text.size > 0 and any entry in entries { text.bytes == unicode.folded(entry) }
@@ -55,6 +52,7 @@ spec fn are_needles_for(texts: [Text], entries: [Str]) -> Bool {
     }
 }
 
+// Whether `piece` covers whole letters of the word, and those fold to one of the needles.
 spec fn folds_to_needle(word: Str, piece: Piece, needles: Needles) -> Bool {
   word.is_boundary(piece.start) and word.is_boundary(piece.end) and any needle in needles.texts {
     needle.bytes == unicode.folded(word.bytes[piece.start..piece.end])
@@ -83,13 +81,8 @@ proof fn folded_stretch(word: Str, start: Int, end: Int) {
     == unicode.folded(word.bytes[start..end])
 
   spec bytes = word.bytes
-  utf8_part(bytes, 0, start)
-  utf8_part(bytes, start, end)
-  utf8_chars_cut(bytes, end)
   folded_join(bytes[..start], bytes[start..end])
   folded_join(bytes[..end], bytes[end..])
-  prove bytes[..start] + bytes[start..end] == bytes[..end]
-  prove bytes[..end] + bytes[end..] == bytes
   folded_is_text(bytes[start..end])
 }
 
@@ -105,28 +98,25 @@ proof fn match_is_in_word(
     folded.leads_back(span, piece)
   claim folds_to_needle(word, piece, needles)
 
+  // A needle is valid UTF-8, so its match can't start or end inside a letter.
   prove every needle in needles.texts {
     if needle.bytes == folded.text.bytes[span.start..span.end] {
       folded.text.is_boundary(span.start) and folded.text.is_boundary(span.end)
     }
-  } by {
-    utf8_match(folded.text, needle, span.start)
   }
 
   folded_stretch(word, piece.start, piece.end)
 }
 
+// No two places in the word land on the same one, so `origins` leads back to each of them.
 proof fn origin_is_restored(folded: FoldedWord, word: Str, offset: Int) {
   require folded.is_folding_of(word), word.is_boundary(offset)
   claim folded.origins.get(folded_offset(word, offset)) == some(offset)
 
   spec bytes = word.bytes
   spec at = folded_offset(word, offset)
-  utf8_chars_cut(bytes, offset)
   folded_join(bytes[..offset], bytes[offset..])
-  prove bytes[..offset] + bytes[offset..] == bytes
   folded_is_text(bytes[offset..])
-  prove not is_continuation_byte(folded.text, at)
   spec origin = folded.origins[at]
   if origin < offset { folded_stretch(word, origin, offset) }
   if offset < origin { folded_stretch(word, offset, origin) }

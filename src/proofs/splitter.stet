@@ -8,6 +8,7 @@ spec fn Segment.is_cut_at(self, piece: Piece, word: Str) -> Bool {
     and @text.bytes == word.bytes[piece.start..piece.end]
 }
 
+// The same as `is_as_good_as`, for the pieces that a split is cut at.
 spec fn beats(pieces: [Piece], other: [Segment]) -> Bool {
   pieces.size > 0
     and other.size > 0
@@ -20,6 +21,7 @@ spec fn offset_of(segments: [Segment], index: Int) -> Int {
   if 0 <= index <= segments.size { spelling(segments[..index]).size } else { 0 }
 }
 
+// Where a segment lies in the word. A valid split never gets the placeholder in the `else`.
 spec fn piece_of(segments: [Segment], index: Int) -> Piece {
   start = offset_of(segments, index)
   end = offset_of(segments, index + 1)
@@ -35,22 +37,23 @@ spec fn pieces_of(segments: [Segment]) -> [Piece] {
 }
 
 proof fn segment_occurs(segments: [Segment], index: Int, lexicon: Lexicon, word: Str) {
-  require is_valid(segments, lexicon, word), 0 <= index < segments.size
+  require word.size <= Size.max_items(),
+    is_valid(segments, lexicon, word),
+    0 <= index < segments.size
   claim piece_of(segments, index).start == offset_of(segments, index)
     and piece_of(segments, index).end == offset_of(segments, index + 1)
     and segments[index].is_cut_at(piece_of(segments, index), word)
     and lexicon.occurs_in(word, piece_of(segments, index))
 
   spec text = segments[index].text.bytes
-  prove spelling(segments[..index + 1]) == spelling(segments[..index]) + text
-  flat_map_join(segments[..index + 1], segments[index + 1..], segment => segment.text.bytes)
+
+  // The segment's text lies in the word, after those before it, so it covers whole letters.
   prove word.bytes == spelling(segments[..index]) + text + spelling(segments[index + 1..])
-  prove text.size > 0
   utf8_match(word, text, offset_of(segments, index))
 }
 
 proof fn valid_split_was_found(segments: [Segment], lexicon: Lexicon, word: Str, found: [Piece]) {
-  require is_valid(segments, lexicon, word)
+  require word.size <= Size.max_items(), is_valid(segments, lexicon, word)
   require every piece: Piece {
     if lexicon.occurs_in(word, piece) { found.has(piece) }
   }
