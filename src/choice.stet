@@ -98,6 +98,8 @@ fn best_endings(word_size: Size, by_start: [Piece]) -> Endings {
 
 // Returns the best ending that may come after `piece`.
 fn Endings.after(self, piece: Piece) -> Ending? {
+  proved require piece.end < @any_first.size and piece.end < @part_first.size
+
   match piece.kind {
     :part => @any_first[piece.end]
     :link => @part_first[piece.end]
@@ -106,6 +108,10 @@ fn Endings.after(self, piece: Piece) -> Ending? {
 
 // Returns the best ending whose first piece is `first`, or none if that piece leads nowhere.
 fn Endings.starting_with(self, first: Piece, word_size: Size) -> Ending? {
+  proved require @has_size(word_size)
+    and first.end <= word_size
+    and @parts_after(first) <= word_size
+
   if first.kind is :part and first.end == word_size { return Ending { first, parts: 1 } }
   rest = try @after(first)
   Ending { first, parts: if first.kind is :part { rest.parts + 1 } else { rest.parts } }

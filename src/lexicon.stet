@@ -126,10 +126,9 @@ fn FoldedWord.find_all(self, needles: Needles, kind: Kind, word: ProofOnly<Str>)
   }
 
   spans = needles.find_in(@text)
-  pieces = spans.map(span => Piece { kind, start: @origins[span.start], end: @origins[span.end] })
-  prove every at, piece in pieces { folds_to_needle(word, piece, needles) } by {
-    match_is_in_word(self, word, needles, spans[at], piece)
+  prove every span in spans { @is_match_in(word, span, needles, kind) } by {
+    match_is_in_word(self, word, span, needles, kind)
   }
 
-  pieces
+  spans.map(span => Piece { kind, start: @origins[span.start], end: @origins[span.end] })
 }

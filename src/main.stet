@@ -2,6 +2,7 @@
 //
 // Reads a dictionary, and then answers each line of words as it arrives.
 must be proved
+must only panic explicitly
 
 import cli
 import io

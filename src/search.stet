@@ -6,6 +6,7 @@
 import extra/multi_search { Searcher }
 
 pub type Needles { pub readonly texts: List<Text>, searcher: Searcher }
+  claim every text in @texts { text.size > 0 }
 
 // The search tables would be larger than multi_search allows.
 pub data TooLarge {}
@@ -44,10 +45,10 @@ pub fn Needles.find_in(self, text: Str) -> List<Span> {
   @searcher.each_end(text, (end, index) => {
     invariant every span in found { @has_match_at(text, span) }
 
-    needle = @texts[index]
-    start = end - needle.size
-    if text.bytes[start..end] != needle.bytes { panic("multi_search reported a false match") }
-    found.push(Span { start, end })
+    needle = @texts.get(index) else panic("multi_search reported a needle that it wasn't given")
+    before = text.bytes.slice(0, end) else panic("multi_search reported a match outside the text")
+    if not before.ends_with(needle) { panic("multi_search reported a false match") }
+    found.push(Span { start: end - needle.size, end })
   })
 
   found

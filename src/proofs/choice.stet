@@ -29,6 +29,7 @@ spec fn Endings.leads_to_end(self, ending: Ending, word_size: Int, pieces: [Piec
     and ending.first.end <= word_size
     and @can_finish(ending.first, word_size)
     and ending.parts == @parts_from(ending.first)
+    and ending.parts <= word_size - ending.first.start
 }
 
 spec fn Endings.is_sound(self, word_size: Int, pieces: [Piece]) -> Bool {

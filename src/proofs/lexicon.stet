@@ -86,17 +86,16 @@ proof fn folded_stretch(word: Str, start: Int, end: Int) {
   folded_is_text(bytes[start..end])
 }
 
-proof fn match_is_in_word(
-  folded: FoldedWord,
-  word: Str,
-  needles: Needles,
-  span: Span,
-  piece: Piece,
-) {
-  require folded.is_folding_of(word),
-    needles.has_match_at(folded.text, span),
-    folded.leads_back(span, piece)
-  claim folds_to_needle(word, piece, needles)
+// Whether `span` leads back to a piece of the word that folds to one of the needles.
+spec fn FoldedWord.is_match_in(self, word: Str, span: Span, needles: Needles, kind: Kind) -> Bool {
+  if span.end >= @origins.size { return false }
+  (start, end) = (@origins[span.start], @origins[span.end])
+  start < end and folds_to_needle(word, Piece { kind, start, end }, needles)
+}
+
+proof fn match_is_in_word(folded: FoldedWord, word: Str, span: Span, needles: Needles, kind: Kind) {
+  require folded.is_folding_of(word), needles.has_match_at(folded.text, span)
+  claim folded.is_match_in(word, span, needles, kind)
 
   // A needle is valid UTF-8, so its match can't start or end inside a letter.
   prove every needle in needles.texts {
@@ -105,7 +104,10 @@ proof fn match_is_in_word(
     }
   }
 
-  folded_stretch(word, piece.start, piece.end)
+  spec start = folded.origins[span.start]
+  spec end = folded.origins[span.end]
+  if end < start { folded_stretch(word, end, start) }
+  folded_stretch(word, start, end)
 }
 
 // No two places in the word land on the same one, so `origins` leads back to each of them.
