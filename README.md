@@ -20,20 +20,30 @@ Build it with `stet release -o out/decompound`. Then:
 
 Each line gets one line back. Parts keep the word's own spelling, links are in parentheses, and a word that can't be split is printed after `? `. Case is ignored in any alphabet, letter for letter, so "SS" doesn't match "ß". A word that's in the dictionary itself is one part.
 
-The exit code is 0 even if some words can't be split. It's 1 if a word isn't UTF-8: that line is reported and marked, and the rest are still split. It's 2 for a wrong option, a file or dictionary that can't be read, or output that can't be written.
+The exit code is 0 even if some words can't be split. It's 1 if a word isn't UTF-8: that line is reported and marked, and the rest are still split. It's 2 for a wrong option, a file or dictionary that can't be read, or answers that can't be written. If the reader of a pipe goes away, as with `| head`, the tool ends quietly with 141.
 
 A dictionary of 400,000 parts takes about a second to load and 350 MB of memory, and a million words then take about six seconds.
 
 ## What's proved
-Given the places where parts and links were found in a word, and whenever an answer is returned:
-- The pieces of a split, in order, spell exactly the word.
-- Each piece is one that was found, and each link has a part on both sides.
-- No valid split of those pieces has fewer parts, and none with as few has a longer first part.
-- A split is chosen whenever those pieces allow one.
+These hold for every word, dictionary and list of links:
+- An answer is either a split, or `? ` and the unchanged word. A word with no valid split is always marked.
+- A split's parts and links, in order, spell exactly the word, and are written as shown above.
+- Each link has a part on both sides.
+- Every part is in the dictionary and every link is on the list, ignoring case. This rests on a check at run time: each match that the search reports is compared with its entry, and a false one stops the tool.
+- Each line that's read gets one answer before the next is read, until the input ends or reading or writing fails. The answer is the one for that line, and has no line feed in it.
+- No index, offset or count goes out of range, unless the count of lines passes 2^63.
+
+These hold too, provided that the search in src/search.stet misses no match:
+- A word is marked only if it has no valid split.
+- No valid split has fewer parts than the chosen one, and none with as few has a longer first part.
+
+That search looks for the entries in the word, byte for byte, once case has been folded in both. It's done by the library multi_search, which has no proof for overlapping matches. All that comes before and after it is proved, including that folding the word's case loses no part or link.
+
+The proofs begin at the lists of entries and at each line that has been read, and end where an answer is handed over to be printed. They take "case" and "whitespace" as Stet's unicode library defines them. They don't say that a word is answered in any given time, or that memory suffices.
 
 ## What's only tested
-- Finding the parts and links: that every occurrence is found, whatever its case, and nothing else is. It's compared with trying every stretch of the word.
-- Further ties, and the printed line. They're compared with a model that tries every split.
-- Options, reading files, exit codes and large inputs.
-
-Indexes and offsets that aren't proved to be in range are checked at run time.
+- That the search misses no match. It's compared with trying each entry at each offset, for small and large sets of entries.
+- Which letters differ only in case, and that text isn't normalized.
+- Further ties. They're compared with a model that tries every split.
+- Options, turning the dictionary file and `--links` into lists of entries, cutting the input into lines, and printing each answer with its line feed.
+- Exit codes, including those for answers that can't be written and for a dictionary that's too large, and large inputs.
