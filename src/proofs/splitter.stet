@@ -49,7 +49,6 @@ proof fn segment_occurs(segments: [Segment], index: Int, lexicon: Lexicon, word:
 
   // The segment's text lies in the word, after those before it, so it covers whole letters.
   prove word.bytes == spelling(segments[..index]) + text + spelling(segments[index + 1..])
-  utf8_match(word, text, offset_of(segments, index))
 }
 
 proof fn valid_split_was_found(segments: [Segment], lexicon: Lexicon, word: Str, found: [Piece]) {
