@@ -31,13 +31,13 @@ These hold for every word, dictionary and list of links:
 - Each link has a part on both sides.
 - Every part is in the dictionary and every link is on the list, ignoring case. This rests on a check at run time: each match that the search reports is compared with its entry, and a false one stops the tool.
 - Each line that's read gets one answer before the next is read, until the input ends or reading or writing fails. The answer is the one for that line, and has no line feed in it.
-- No index, offset or count goes out of range, unless the count of lines passes 2^63.
+- No index, offset or count in this program's own code goes out of range, unless the count of lines passes 2^63.
 
 These hold too, provided that the search in src/search.stet misses no match:
 - A word is marked only if it has no valid split.
 - No valid split has fewer parts than the chosen one, and none with as few has a longer first part.
 
-That search looks for the entries in the word, byte for byte, once case has been folded in both. It's done by the library multi_search, which has no proof for overlapping matches. All that comes before and after it is proved, including that folding the word's case loses no part or link.
+That search looks for the entries in the word, byte for byte, once case has been folded in both. It's done by the library multi_search, which has no proof for overlapping matches. Folding the case before it, and mapping its matches back to the word, are proved to lose no part or link.
 
 The proofs begin at the lists of entries and at each line that has been read, and end where an answer is handed over to be printed. They take "case" and "whitespace" as Stet's unicode library defines them. They don't say that a word is answered in any given time, or that memory suffices.
 
