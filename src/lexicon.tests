@@ -18,6 +18,12 @@ test "an entry may be both a part and a link" {
   expect found_texts(lexicon, "eier", :link) == ["er"]
 }
 
+test "an entry that's repeated, in any case, is found once" {
+  lexicon = Lexicon(["rat", "Rat", "wahl", " RAT", "rat"], ["s", "S", "s"])
+  expect lexicon.find_in("rats")
+    == [Piece { kind: :part, start: 0, end: 3 }, Piece { kind: :link, start: 3, end: 4 }]
+}
+
 test "case is ignored in any alphabet" {
   lexicon = Lexicon(["ÖL", "ПАР", "οδος"], ["О"])
   expect found_texts(lexicon, "Heizöl", :part) == ["öl"]

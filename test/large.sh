@@ -36,6 +36,18 @@ awk 'BEGIN {
 "$PROGRAM" -d parts words > out
 cmp expected out
 
+# A dictionary that's cut from running text has its common words many times over, which mustn't slow
+# down each word. This takes well under a second.
+awk 'BEGIN {
+  for (n = 0; n < 100000; n++) {
+    print "Stadt\nRat" > "parts"
+    print "Stadtrat" > "words"
+    print "Stadt + rat" > "expected"
+  }
+}'
+timeout 30 "$PROGRAM" -d parts words > out || { echo "repeated parts: exit code $?"; exit 1; }
+cmp expected out
+
 # The search tables take 4 bytes for each byte value in use, for each prefix of an entry. Here
 # that's over 100 values and 12 million prefixes, so the dictionary is refused before any word is
 # split.
