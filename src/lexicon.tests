@@ -1,8 +1,7 @@
-// Returns the text of each piece of one kind, in order of position, without repeats.
+// Returns the text of each piece of one kind, in order of position.
 fn found_texts(lexicon: Lexicon, word: Str, kind: choice.Kind) -> List<Text> {
   var pieces = lexicon.find_in(word).filter(piece => piece.kind == kind)
   pieces.sort_by(piece => (piece.start, piece.end))
-  pieces.dedup()
   pieces.map(piece => copy word[piece.start..piece.end])
 }
 
@@ -78,7 +77,7 @@ type Entry = List<Letter> where 1 <= it.size <= 3
 fn spelled(letters: [Letter]) -> Text { letters.map(letter => letter.text).join("") }
 fn families(letters: [Letter]) -> List<Int> { letters.map(letter => letter.family) }
 
-test "finds just what trying every stretch of the word finds" (
+test "finds just what trying every stretch of the word finds, once each" (
   parts: List<Entry>,
   links: List<Entry>,
   word: List<Letter>,
@@ -99,7 +98,9 @@ test "finds just what trying every stretch of the word finds" (
   }
 
   lexicon = Lexicon(parts.map(entry => spelled(entry)), links.map(entry => spelled(entry)))
-  expect Set.of(lexicon.find_in(spelled(word))) == expected
+  found = lexicon.find_in(spelled(word))
+  expect Set.of(found) == expected
+  expect found.size == expected.size
 }
 
 test "an entry of any letters is found in itself" (entry: Text) {

@@ -8,6 +8,9 @@ import extra/multi_search { Searcher }
 pub type Needles { pub readonly texts: List<Text>, searcher: Searcher }
   claim every text in @texts { text.size > 0 }
 
+  // multi_search would report a match again for each copy of its needle.
+  claim @texts.all_distinct(text => text)
+
 // The search tables would be larger than multi_search allows.
 pub data TooLarge {}
 

@@ -1,7 +1,7 @@
 // The proofs take `Needles.misses_nothing` as given, so these tests are all that stands behind it.
 import random
 
-// Compares the search with trying each needle at each offset.
+// Compares the search with trying each needle at each offset. Each match has to be reported once.
 fn expect_every_match(texts: [Text], text: Str) {
   var expected = Set<Span>()
   for needle in texts {
@@ -12,7 +12,9 @@ fn expect_every_match(texts: [Text], text: Str) {
     }
   }
 
-  expect Set.of(Needles(texts).find_in(text)) == expected
+  found = Needles(texts).find_in(text)
+  expect Set.of(found) == expected
+  expect found.size == expected.size
 }
 
 // Returns a text of "a" and "b", with a letter for each bit of `number` after its leading 1.
