@@ -16,7 +16,7 @@
 
 ## Other rules
 - Whitespace around a word, a part or a link is dropped. Whitespace inside one counts as a letter.
-- Blank parts and links are ignored, and a blank line of words gets a blank line back.
+- Blank or repeated parts and links are ignored, and a blank line of words gets a blank line back.
 - Lines may end with LF or CR LF, and a file may start with a byte-order mark. Output lines end with LF.
 - A dictionary that isn't UTF-8 is refused before any word is split. So is one whose search tables would take over 4 GB.
 - Text isn't normalized: "ü" doesn't match "u" followed by a combining mark.

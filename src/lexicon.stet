@@ -39,7 +39,7 @@ pub spec fn Lexicon.search_misses_nothing(self) -> Bool {
   @parts.misses_nothing() and @links.misses_nothing()
 }
 
-// Whitespace around an entry is dropped, and blank entries are ignored.
+// Whitespace around an entry is dropped, and blank or repeated entries are ignored.
 pub fn Lexicon.new(parts: [Text], links: [Text]) -> Lexicon {
   claim if succeeds { result.dictionary == parts.map(part => unicode.trim(part)) }
   claim if succeeds { result.link_list == links.map(link => unicode.trim(link)) }
@@ -63,7 +63,8 @@ fn needles_for(entries: [Str]) -> Needles {
   Needles(folded)
 }
 
-// Returns every occurrence, including those that overlap. The offsets are those of `word` itself.
+// Returns every occurrence once, including those that overlap. The offsets are those of `word`
+// itself.
 pub fn Lexicon.find_in(self, word: Str) -> List<Piece> {
   claim every piece in result { @occurs_in(word, piece) }
   claim if @search_misses_nothing() {

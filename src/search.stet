@@ -33,14 +33,18 @@ pub spec fn Needles.misses_nothing(self) -> Bool {
 
 pub fn Needles.new(take texts: List<Text>) -> Needles {
   require every text in texts { not text.is_empty() }
-  claim if succeeds { result.texts == old texts }
+  claim if succeeds {
+    every text: Text { result.texts.has(text) == (old texts).has(text) }
+  }
 
+  texts.sort()
+  texts.dedup()
   searcher = multi_search.compile(texts.map(text => text.bytes), :overlapping, ignore_case: false)
     else fail TooLarge {}
   Needles { texts, searcher }
 }
 
-// Returns every occurrence, including those that overlap.
+// Returns every occurrence once, including those that overlap.
 pub fn Needles.find_in(self, text: Str) -> List<Span> {
   claim every span in result { @has_match_at(text, span) }
 
