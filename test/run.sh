@@ -34,6 +34,16 @@ printf '? R\344te\nRat\n' > expected
 expect_exit 1 "$PROGRAM" -d parts damaged
 cmp expected out
 
+# A link that isn't UTF-8, here a Latin-1 "ä", is refused before any word is split.
+expect_exit 2 "$PROGRAM" -d parts -l "$(printf 's,\344')" words
+expect_text err "decompound: --links isn't UTF-8"
+cmp /dev/null out
+
+# Stet stands for that byte by U+10FEE4, which is still a letter like any other.
+letter=$(printf '\364\217\273\244')
+echo "Stadt${letter}rat" | expect_exit 0 "$PROGRAM" -d parts -l "$letter"
+echo "Stadt + ($letter) + rat" | cmp - out
+
 expect_exit 2 "$PROGRAM" -d missing words
 expect_text err 'no such file or folder'
 
