@@ -1,4 +1,6 @@
 // These tests run the real main on a simulated machine.
+import shlex
+import system
 import server/scenarios { CommandResult, becomes_true, run_command, start_command, write_file }
 
 fn with_tool(scene: fn()) {
@@ -106,6 +108,32 @@ test "a dictionary that isn't UTF-8 is refused" with scenarios {
   with_tool(() => {
     write_file("parts", concat(["Rat\n\n", not_utf8]))
     expect run_command("-d parts words") == refusing("line 3 of the dictionary isn't UTF-8")
+  })
+}
+
+// Stretches of bytes to make a link from. `escape` is how an argument stands for `latin1`.
+table Stretch | typed: [u8] {
+  ascii       | "s"
+  umlaut      | "ä"
+  escape      | "\u{10fee4}"
+  latin1      | [0xe4]
+  first_half  | [0xc3]
+  second_half | [0xa4]
+}
+
+type Link = List<Stretch> where 1 <= it.size <= 3
+
+test "a link joins parts just as it was typed, or is refused if it isn't UTF-8" (link: Link)
+    with scenarios {
+  typed = link.flat_map(stretch => stretch.typed)
+  expected = match typed.utf8() {
+    some(text) => printing("Stadt + ({text}) + rat\n")
+    none => refusing("--links isn't UTF-8")
+  }
+
+  with_tool(() => {
+    command = shlex.join(["-d", "parts", "-l", system.decode_file_name(typed)])
+    expect run_command(command, input: concat(["Stadt", typed, "rat"])) == expected
   })
 }
 
