@@ -21,6 +21,6 @@
 - A dictionary that isn't UTF-8 is refused before any word is split. So is one whose search tables would take over 4 GB.
 - Text isn't normalized: "ü" doesn't match "u" followed by a combining mark.
 - An entry may be both a part and a link. Where it stands between two parts it's a link, since that makes fewer parts.
-- A link can't contain a comma. One that isn't UTF-8 isn't refused.
+- A link can't contain a comma. One that isn't UTF-8 is refused before any word is split.
 - If `--help` can't be written, the exit code is 101.
 - Output isn't escaped, so it can be ambiguous if the dictionary or the links have " + ", parentheses or "? " in them.

@@ -6,6 +6,7 @@ must only panic explicitly
 
 import cli
 import io
+import system
 import unicode
 import ./lexicon { Lexicon }
 import ./search
@@ -22,15 +23,21 @@ Options is cli.Cli {
   dictionary as "-d --dictionary FILE", links as "-l --links LIST", words as "WORDS"
 }
 
-data NotUtf8 { line_number: Int }
+type NotUtf8 = dictionary(line_number: Int) | links
 
 fn read_dictionary(path: Path) -> List<Text> {
   var entries = List<Text>()
   io.reader(path).each_line(line => {
-    entries.push(line.utf8() else fail NotUtf8 { line_number: entries.size + 1 })
+    entries.push(line.utf8() else fail NotUtf8.dictionary(entries.size + 1))
   })
 
   entries
+}
+
+fn parse_links(argument: Str) -> List<Text> {
+  // An argument is always text, because any bytes that aren't UTF-8 have been escaped.
+  list = system.raw_name_bytes(argument).into_text() else fail NotUtf8.links
+  list.split(',').map(link => copy link)
 }
 
 // Whether `answer` is what a line of words should get back. No real line is too long for `utf8`,
@@ -83,7 +90,7 @@ fn split_lines(lexicon: Lexicon, take input: io.Reader) -> Bool {
 
 fn run(options: Options) -> u8 {
   input = io.reader_or_stdin(options.words?.path())
-  links = options.links.flat_map(list => list.split(',').map(link => copy link))
+  links = options.links.flat_map(argument => parse_links(argument))
   lexicon = Lexicon(read_dictionary(options.dictionary.path()), links)
   if split_lines(lexicon, input) { 0 } else { 1 }
 }
@@ -93,8 +100,9 @@ fn main() -> u8 {
   run(options) catch e {
     match e {
       io.Error(reason) => io.report(2, "decompound: {reason}")
-      NotUtf8(bad) =>
-        io.report(2, "decompound: line {bad.line_number} of the dictionary isn't UTF-8")
+      NotUtf8(:dictionary(line_number)) =>
+        io.report(2, "decompound: line {line_number} of the dictionary isn't UTF-8")
+      NotUtf8(:links) => io.report(2, "decompound: --links isn't UTF-8")
       search.TooLarge(_) =>
         io.report(2, "decompound: the dictionary is too large: searching it would take over 4 GB")
     }
