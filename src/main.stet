@@ -57,7 +57,7 @@ fn print_line(answer: [u8], print: fn([u8]) fails io.Error) {
 }
 
 // Prints one line for each line of the input, and returns whether all of them were UTF-8.
-fn split_lines(lexicon: Lexicon, take input: io.Reader) -> Bool {
+fn split_lines(lexicon: Lexicon, edit input: io.Reader, print: fn([u8]) fails io.Error) -> Bool {
   claim before print_line(answer, _) {
     last io.Reader.read_line returned some(line) and is_answer_to(line, answer, lexicon)
   }
@@ -69,30 +69,35 @@ fn split_lines(lexicon: Lexicon, take input: io.Reader) -> Bool {
   claim before print_line(_, _) { print_line.calls.size + 1 == io.Reader.read_line.calls.size }
   claim if succeeds { last io.Reader.read_line returned none }
 
+  // It gives up just when a read or a write fails, and has no other way to use up the input.
+  claim fails == (io.Reader.read_line failed _ or print_line failed _)
+  claim never uses files except [io.Reader.read_line]
+  claim never uses Stdin except [io.Reader.read_line]
+
   var line_number = 0, is_all_text = true
-  io.with_stdout(print => {
-    while input.read_line() is some(line) {
-      line_number += 1
-      if line.utf8() is some(text) {
-        word = unicode.trim(text)
-        print_line(if word.is_empty() { "" } else { splitter.describe(lexicon, word) }, print)
-      } else {
-        // One damaged line shouldn't cost an indexer the rest of its list.
-        Log.line("decompound: line {line_number} of the words isn't UTF-8")
-        is_all_text = false
-        print_line(concat([splitter.marker, line]), print)
-      }
+  while input.read_line() is some(line) {
+    line_number += 1
+    if line.utf8() is some(text) {
+      word = unicode.trim(text)
+      print_line(if word.is_empty() { "" } else { splitter.describe(lexicon, word) }, print)
+    } else {
+      // One damaged line shouldn't cost an indexer the rest of its list.
+      Log.line("decompound: line {line_number} of the words isn't UTF-8")
+      is_all_text = false
+      print_line(concat([splitter.marker, line]), print)
     }
-  })
+  }
 
   is_all_text
 }
 
 fn run(options: Options) -> u8 {
-  input = io.reader_or_stdin(options.words?.path())
+  var input = io.reader_or_stdin(options.words?.path())
   links = options.links.flat_map(argument => parse_links(argument))
   lexicon = Lexicon(read_dictionary(options.dictionary.path()), links)
-  if split_lines(lexicon, input) { 0 } else { 1 }
+  var is_all_text = true
+  io.with_stdout(print => { is_all_text = split_lines(lexicon, edit input, print) })
+  if is_all_text { 0 } else { 1 }
 }
 
 fn main() -> u8 {
