@@ -2,8 +2,11 @@
 
 ## Open questions about the spec
 - **Should a compound that's in the dictionary itself be split?** Today it isn't: one part is the fewest, so it's printed whole, with no marker. To have it split, leave it out of the dictionary.
-- **Is "SS" the capital of "ß"?** Today it isn't. Case is compared one letter with one letter, by Unicode's simple folding, so "Maße" and "Masse" stay apart, and "STRASSE" needs the entry "strasse". There are no rules for a particular language, so Turkish "İ" doesn't match "i".
+- **Is "SS" the capital of "ß"?** Today it isn't. Case is compared one letter with one letter, by Unicode's simple folding, so "Maße" and "Masse" stay apart, but "FUSSBALL" is marked if the dictionary only has "Fuß" and "Ball". There are no rules for a particular language, so Turkish "İ" doesn't match "i", nor "I" "ı". Full folding would split "FUSSBALL", and would let "Maße" match "Masse".
 - **What if splits also tie on the first part?** Today the one with the fewest linking letters after that part wins, and the rest of the word is chosen by the same rules. The order of the dictionary and of the links never matters.
+- **Should a second `--dictionary` add to the first, as a second `--links` does?** Today only the last is used, without a warning. They could be joined, or the repeat refused.
+- **Will a program read the output?** Today it isn't escaped, so it can be ambiguous if the dictionary or the links have " + ", parentheses or "? " in them: "A + B" may be one part or two. Tabs between the parts, or JSON, would be safer.
+- **Should a dictionary that looks damaged be refused?** Today any UTF-8 is taken as it is. So entries silently fail to match if lines end with CR alone, if a byte-order mark is in the middle, as after joining two files, or if the file is UTF-16 with only ASCII and no mark.
 
 ## Rules that must always hold
 1. The parts and linking letters, in order, spell exactly my word.
@@ -23,4 +26,4 @@
 - An entry may be both a part and a link. Where it stands between two parts it's a link, since that makes fewer parts.
 - A link can't contain a comma. One that isn't UTF-8 is refused before any word is split.
 - If `--help` can't be written, the exit code is 101.
-- Output isn't escaped, so it can be ambiguous if the dictionary or the links have " + ", parentheses or "? " in them.
+- With `-d /dev/stdin`, the words have to come from a file. Otherwise the dictionary uses up a pipe, and no words are left.

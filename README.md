@@ -18,11 +18,11 @@ Build it with `stet release -o out/decompound`. Then:
 - `-l`, `--links`: the letter sequences that may join two parts, with commas between them. It can be repeated. There are none by default.
 - `WORDS`: a UTF-8 file with one word on each line. Without it, or with `-`, words are read from standard input and answered as they arrive.
 
-Each line gets one line back. Parts keep the word's own spelling, links are in parentheses, and a word that can't be split is printed after `? `. Case is ignored in any alphabet, letter for letter, so "SS" doesn't match "ß". A word that's in the dictionary itself is one part.
+Each line gets one line back. Parts keep the word's own spelling, links are in parentheses, and a word that can't be split is printed after `? `. Case is ignored in any alphabet, letter for letter and with no rules for a particular language, so "SS" doesn't match "ß", and Turkish "I" doesn't match "ı". A word that's in the dictionary itself is one part.
 
 The exit code is 0 even if some words can't be split. It's 1 if a word isn't UTF-8: that line is reported and marked, and the rest are still split. It's 2 for a wrong option, a file or dictionary that can't be read, or answers that can't be written. If the reader of a pipe goes away, as with `| head`, the tool ends quietly with 141.
 
-A dictionary of 400,000 parts takes about a second to load and 350 MB of memory, and a million words then take about six seconds.
+A dictionary of 400,000 parts takes a second or two to load and 350 to 850 MB of memory, depending on their length and alphabet. A million words then take six to ten seconds. A word's time grows with the total length of all the parts found in it, so entries that overlap themselves, like a run of 400,000 "a"s, can make one huge word take seconds.
 
 ## What's proved
 These hold for every word, dictionary and list of links:
@@ -43,7 +43,8 @@ The proofs begin at the lists of entries and at each line that has been read, an
 
 ## What's only tested
 - That the search misses no match. It's compared with trying each entry at each offset, for small and large sets of entries.
+- That each match is found only once, however often its entry is repeated.
 - Which letters differ only in case, and that text isn't normalized.
 - Further ties. They're compared with a model that tries every split.
-- Options, turning the dictionary file and `--links` into lists of entries, cutting the input into lines, and printing each answer with its line feed.
+- Options, turning the dictionary file and `--links` into lists of entries, cutting the input into lines, and printing each answer with its line feed and nothing else.
 - Exit codes, including those for answers that can't be written and for a dictionary that's too large, and large inputs.
