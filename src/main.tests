@@ -85,6 +85,34 @@ test "files may have a byte-order mark, CR LF and blank lines" with scenarios {
   })
 }
 
+test "several dictionaries make one, and a file's last line ends its entry" with scenarios {
+  with_tool(() => {
+    write_file("general.txt", "Stadt\nRat")
+    write_file("trade.txt", "Wahl\nPark\n")
+    input = "Stadtratswahl\nStadtrat\nWahlpark\nRatwahl\nStadtbad\n"
+    expect run_command("-d general.txt -d trade.txt -l s", input)
+      == printing("Stadt + rat + (s) + wahl\nStadt + rat\nWahl + park\nRat + wahl\n? Stadtbad\n")
+  })
+}
+
+test "dictionaries may be empty, overlap or be named twice" with scenarios {
+  with_tool(() => {
+    write_file("a.txt", "Wachs\nStadtrat\nWAHL\n")
+    write_file("empty.txt", "")
+    write_file("b.txt", "wach\nStube\nTube\nStadt\nRat\nWahl\n")
+    command = "-d a.txt --dictionary empty.txt -d b.txt -d b.txt -l s"
+    expect run_command(command, input: "Wachstube\nStadtratswahl\nStadtrat\n")
+      == printing("Wachs + tube\nStadtrat + (s) + wahl\nStadtrat\n")
+  })
+}
+
+test "a missing dictionary is refused, even if another follows it" with scenarios {
+  with_tool(() => {
+    expect run_command("-d missing.txt -d parts", input: "Stadtrat\n")
+      == refusing("\"missing.txt\": no such file or folder")
+  })
+}
+
 test "an empty dictionary splits nothing" with scenarios {
   with_tool(() => {
     write_file("parts", "")
