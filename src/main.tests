@@ -113,6 +113,40 @@ test "a missing dictionary is refused, even if another follows it" with scenario
   })
 }
 
+// Few parts, so that dictionaries often share some. "Wachstube" has two splits.
+type Part = wach | wachs | stube | tube
+type DictionaryFile = missing | listing(parts: List<Part>, ends_with_line_feed: Bool)
+type DictionaryFiles = List<DictionaryFile> where 1 <= it.size <= 4
+
+test "dictionaries answer as one with all their entries, or a missing one is named" (
+  files: DictionaryFiles,
+) with scenarios {
+  with_tool(() => {
+    var command = "", all_parts = Set<Part>()
+    for at, file in files {
+      command.add(" -d file{at}")
+      if file is :listing(parts, ends_with_line_feed) {
+        lines = parts.map(part => part.name).join("\n")
+        write_file("file{at}", if ends_with_line_feed { "{lines}\n" } else { lines })
+        all_parts.extend(parts)
+      }
+    }
+
+    // The one dictionary always has the same order, whatever order the files have.
+    write_file(
+      "all",
+      Part.all.filter(part => all_parts.has(part)).map(part => part.name).join("\n"),
+    )
+    input = "Wach\nWachs\nStube\nTube\nWachstube\nTubewach\n"
+    expected = match files.find(:missing) {
+      some(at) => refusing("\"file{at}\": no such file or folder")
+      none => printing(run_command("-d all", input).stdout)
+    }
+
+    expect run_command(command, input) == expected
+  })
+}
+
 test "an empty dictionary splits nothing" with scenarios {
   with_tool(() => {
     write_file("parts", "")
