@@ -4,7 +4,6 @@
 - **Should a compound that's in the dictionary itself be split?** Today it isn't: one part is the fewest, so it's printed whole, with no marker. To have it split, leave it out of the dictionary.
 - **Is "SS" the capital of "ß"?** Today it isn't. Case is compared one letter with one letter, by Unicode's simple folding, so "Maße" and "Masse" stay apart, but "FUSSBALL" is marked if the dictionary only has "Fuß" and "Ball". There are no rules for a particular language, so Turkish "İ" doesn't match "i", nor "I" "ı". Full folding would split "FUSSBALL", and would let "Maße" match "Masse".
 - **What if splits also tie on the first part?** Today the one with the fewest linking letters after that part wins, and the rest of the word is chosen by the same rules. The order of the dictionary and of the links never matters.
-- **Should a second `--dictionary` add to the first, as a second `--links` does?** Today only the last is used, without a warning. They could be joined, or the repeat refused.
 - **Will a program read the output?** Today it isn't escaped, so it can be ambiguous if the dictionary or the links have " + ", parentheses or "? " in them: "A + B" may be one part or two. Tabs between the parts, or JSON, would be safer.
 - **Should a dictionary that looks damaged be refused?** Today any UTF-8 is taken as it is. So entries silently fail to match if lines end with CR alone, if a byte-order mark is in the middle, as after joining two files, or if the file is UTF-16 with only ASCII and no mark.
 
@@ -16,11 +15,12 @@
 5. Among the splits with the fewest parts, I get one with the longest first part.
 6. A word is marked only if it has no valid split, and then it's left unchanged.
 7. Each line that I pass gets one line back, in the same order.
+8. Several dictionaries give the same answers as one that has all of their entries, whatever their order.
 
 ## Other rules
 - Whitespace around a word, a part or a link is dropped. Whitespace inside one counts as a letter.
 - Blank or repeated parts and links are ignored, and a blank line of words gets a blank line back.
-- Lines may end with LF or CR LF, and a file may start with a byte-order mark. Output lines end with LF.
+- Lines may end with LF or CR LF, and a file may start with a byte-order mark. A file's last line needs no line ending. Output lines end with LF.
 - A dictionary that isn't UTF-8 is refused before any word is split. So is one whose search tables would take over 4 GB.
 - Text isn't normalized: "ü" doesn't match "u" followed by a combining mark.
 - An entry may be both a part and a link. Where it stands between two parts it's a link, since that makes fewer parts.

@@ -12,9 +12,9 @@ Build it with `stet release -o out/decompound`. Then:
 
 ## Using it
 
-    decompound --dictionary FILE [--links LIST] [WORDS]
+    decompound --dictionary FILE [--dictionary FILE]... [--links LIST] [WORDS]
 
-- `-d`, `--dictionary`: a UTF-8 file with one part on each line.
+- `-d`, `--dictionary`: a UTF-8 file with one part on each line. Give it at least once. The entries of all the files make one dictionary, whatever their order.
 - `-l`, `--links`: the letter sequences that may join two parts, with commas between them. It can be repeated. There are none by default.
 - `WORDS`: a UTF-8 file with one word on each line. Without it, or with `-`, words are read from standard input and answered as they arrive.
 

@@ -1,6 +1,6 @@
-// decompound --dictionary FILE [--links LIST] [WORDS]
+// decompound --dictionary FILE [--dictionary FILE]... [--links LIST] [WORDS]
 //
-// Reads a dictionary, and then answers each line of words as it arrives.
+// Reads the dictionaries, and then answers each line of words as it arrives.
 must be proved
 must only panic explicitly
 
@@ -14,13 +14,13 @@ import ./splitter
 
 // Splits compound words into the fewest dictionary parts.
 data Options {
-  dictionary: cli.File,    // the parts, one on each line
-  links: List<Text>,       // letters that may join two parts, with commas between, as in s,en
-  words: cli.FileOrDash?,  // the words, one on each line (default: standard input)
-}
+  dictionaries: List<cli.File>,  // the parts, one on each line (required)
+  links: List<Text>,             // letters that may join two parts, with commas between, as in s,en
+  words: cli.FileOrDash?,        // the words, one on each line (default: standard input)
+} where dictionaries.size > 0, "--dictionary is needed"
 
 Options is cli.Cli {
-  dictionary as "-d --dictionary FILE", links as "-l --links LIST", words as "WORDS"
+  dictionaries as "-d --dictionary FILE", links as "-l --links LIST", words as "WORDS"
 }
 
 type NotUtf8 = dictionary(line_number: Int) | links
@@ -94,7 +94,8 @@ fn split_lines(lexicon: Lexicon, edit input: io.Reader, print: fn([u8]) fails io
 fn run(options: Options) -> u8 {
   var input = io.reader_or_stdin(options.words?.path())
   links = options.links.flat_map(argument => parse_links(argument))
-  lexicon = Lexicon(read_dictionary(options.dictionary.path()), links)
+  entries = options.dictionaries.flat_map(file => read_dictionary(file.path()))
+  lexicon = Lexicon(entries, links)
   var is_all_text = true
   io.with_stdout(print => { is_all_text = split_lines(lexicon, edit input, print) })
   if is_all_text { 0 } else { 1 }

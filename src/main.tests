@@ -203,7 +203,7 @@ test "a missing file or option is refused" with scenarios {
   with_tool(() => {
     expect run_command("-d x words") == refusing("\"x\": no such file or folder")
     expect run_command("-d parts x") == refusing("\"x\": no such file or folder")
-    expect run_command("words").exit_code == 2
+    expect run_command("words") == refusing("--dictionary is needed (see --help)")
     expect run_command("--help").stdout.contains("usage")
   })
 }

@@ -28,6 +28,11 @@ diff expected out
 cat parts | expect_exit 0 "$PROGRAM" -d /dev/stdin -l s words
 diff expected out
 
+# The limits let it read every dictionary, however the option is spelled.
+for part in Stadt Rat Wahl; do echo "$part" > "$part"; done
+expect_exit 0 "$PROGRAM" -d Stadt --dictionary=Rat -dWahl -l s words
+diff expected out
+
 # A word that isn't UTF-8 comes back byte for byte.
 printf 'R\344te\nRat\n' > damaged
 printf '? R\344te\nRat\n' > expected
