@@ -21,7 +21,7 @@
 - Whitespace around a word, a part or a link is dropped. Whitespace inside one counts as a letter.
 - Blank or repeated parts and links are ignored, and a blank line of words gets a blank line back.
 - Lines may end with LF or CR LF, and a file may start with a byte-order mark. A file's last line needs no line ending. Output lines end with LF.
-- A dictionary that isn't UTF-8 is refused before any word is split. So is one whose search tables would take over 4 GB.
+- A dictionary that isn't UTF-8 is refused before any word is split. So is one whose search tables would take over 4 GB. That counts all of its files together, so the message names them all.
 - Text isn't normalized: "ü" doesn't match "u" followed by a combining mark.
 - An entry may be both a part and a link. Where it stands between two parts it's a link, since that makes fewer parts.
 - A link can't contain a comma. One that isn't UTF-8 is refused before any word is split.

@@ -23,12 +23,12 @@ Options is cli.Cli {
   dictionaries as "-d --dictionary FILE", links as "-l --links LIST", words as "WORDS"
 }
 
-type NotUtf8 = dictionary(line_number: Int) | links
+type NotUtf8 = dictionary(file: Text, line_number: Int) | links
 
 fn read_dictionary(path: Path) -> List<Text> {
   var entries = List<Text>()
   io.reader(path).each_line(line => {
-    entries.push(line.utf8() else fail NotUtf8.dictionary(entries.size + 1))
+    entries.push(line.utf8() else fail NotUtf8.dictionary(path.display(), entries.size + 1))
   })
 
   entries
@@ -101,16 +101,24 @@ fn run(options: Options) -> u8 {
   if is_all_text { 0 } else { 1 }
 }
 
+// Names the files in quotes, as an io.Error does.
+fn report_refusal(files: [Text], reason: LogLine) -> u8 {
+  names = files.map(file => "{quoted_line(file)}").join(", ")
+  io.report(2, "decompound: {system.unquoted_line(names)}: {reason}")
+}
+
 fn main() -> u8 {
   options = cli.read<Options>("decompound") catch e { return cli.report(e) }
   run(options) catch e {
     match e {
       io.Error(reason) => io.report(2, "decompound: {reason}")
-      NotUtf8(:dictionary(line_number)) =>
-        io.report(2, "decompound: line {line_number} of the dictionary isn't UTF-8")
+      NotUtf8(:dictionary(file, line_number)) =>
+        report_refusal([file], "line {line_number} of the dictionary isn't UTF-8")
       NotUtf8(:links) => io.report(2, "decompound: --links isn't UTF-8")
-      search.TooLarge(_) =>
-        io.report(2, "decompound: the dictionary is too large: searching it would take over 4 GB")
+      search.TooLarge(_) => {
+        files = options.dictionaries.map(file => file.path().display())
+        report_refusal(files, "the dictionary is too large: searching it would take over 4 GB")
+      }
     }
   }
 }

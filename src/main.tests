@@ -168,8 +168,9 @@ test "a word that isn't UTF-8 is reported, and the rest are still split" with sc
 
 test "a dictionary that isn't UTF-8 is refused" with scenarios {
   with_tool(() => {
-    write_file("parts", concat(["Rat\n\n", not_utf8]))
-    expect run_command("-d parts words") == refusing("line 3 of the dictionary isn't UTF-8")
+    write_file("latin1", concat(["Rat\n\n", not_utf8]))
+    expect run_command(each("-d latin1 words", "-d parts -d latin1 -d parts words"))
+      == refusing("\"latin1\": line 3 of the dictionary isn't UTF-8")
   })
 }
 

@@ -56,8 +56,10 @@ LC_ALL=C awk 'BEGIN {
   for (n = 128; n < 192; n++) printf "%c%c%c\n", 228, 184, n
   for (n = 0; n < 1200000; n++) printf "aaaaaaaaaa"
 }' > parts
+echo Rat > more
 code=0
-echo a | "$PROGRAM" -d parts > out 2> err || code=$?
-echo 'decompound: the dictionary is too large: searching it would take over 4 GB' | cmp - err
+echo a | "$PROGRAM" -d parts -d more > out 2> err || code=$?
+reason='the dictionary is too large: searching it would take over 4 GB'
+printf 'decompound: "parts", "more": %s\n' "$reason" | cmp - err
 [ "$code" = 2 ] || { echo "expected exit code 2, but got $code"; exit 1; }
 cmp /dev/null out
