@@ -85,6 +85,28 @@ test "files may have a byte-order mark, CR LF and blank lines" with scenarios {
   })
 }
 
+test "a dictionary that's joined from files with byte-order marks loses no entry" with scenarios {
+  with_tool(() => {
+    joined = "\u{feff}Stadt\r\nRat\r\n\u{feff}Wahl\r\n\u{feff}\u{feff} Park\r\n\u{feff}\r\n"
+    write_file("joined.txt", joined)
+    expect run_command("-d joined.txt -l s", input: "Stadtratswahl\nStadtpark\n")
+      == printing("Stadt + rat + (s) + wahl\nStadt + park\n")
+  })
+}
+
+test "byte-order marks are dropped from the very start of a word's line, and only there"
+    with scenarios {
+  with_tool(() => {
+    input = "\u{feff}Stadtrat\r\n\u{feff}Stadtrat\r\n\u{feff}\r\n\u{feff}\u{feff} Stadtbad\n"
+      + "Stadt\u{feff}rat\nStadt\rrat\n"
+    expect run_command("-d parts", input)
+      == printing("Stadt + rat\nStadt + rat\n\n? Stadtbad\n? Stadt\u{feff}rat\n? Stadt\rrat\n")
+    expect run_command("-d parts", input: " \u{feff}Rat\n\u{feff} \u{feff}Rat\nRat\u{feff}\n")
+      == printing("? \u{feff}Rat\n? \u{feff}Rat\n? Rat\u{feff}\n")
+    expect run_command("-d parts", input: each("\u{feff}", "\u{feff}\u{feff}")) == printing("\n")
+  })
+}
+
 test "several dictionaries make one, and a file's last line ends its entry" with scenarios {
   with_tool(() => {
     write_file("general.txt", "Stadt\nRat")

@@ -39,6 +39,12 @@ printf '? R\344te\nRat\n' > expected
 expect_exit 1 "$PROGRAM" -d parts damaged
 cmp expected out
 
+# It keeps its byte-order marks too, except for one at the very start of the input.
+printf '\357\273\277R\344te\n\357\273\277R\344te\n' > marked
+printf '? R\344te\n? \357\273\277R\344te\n' > expected
+expect_exit 1 "$PROGRAM" -d parts marked
+cmp expected out
+
 # A link that isn't UTF-8, here a Latin-1 "ä", is refused before any word is split.
 expect_exit 2 "$PROGRAM" -d parts -l "$(printf 's,\344')" words
 expect_text err "decompound: --links isn't UTF-8"
