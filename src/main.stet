@@ -9,6 +9,7 @@ import io
 import system
 import unicode
 import ./lexicon { Lexicon }
+import ./lines
 import ./search
 import ./splitter
 
@@ -45,7 +46,7 @@ fn parse_links(argument: Str) -> List<Text> {
 spec fn is_answer_to(line: [u8], answer: [u8], lexicon: Lexicon) -> Bool {
   if line.size > Size.max_items() { return false }
   text = line.utf8() else return answer == "? ".bytes + line
-  word = unicode.trim(text)
+  word = unicode.trim(lines.after_marks(text))
   if word.is_empty() { return answer.size == 0 }
   splitter.shows_best_split(answer, lexicon, word) or splitter.shows_no_split(answer, lexicon, word)
 }

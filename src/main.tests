@@ -107,6 +107,38 @@ test "byte-order marks are dropped from the very start of a word's line, and onl
   })
 }
 
+type MarkCount = Int where 0 <= it <= 3
+type MarkedLines = List<(MarkCount, Line)> where it.size <= 5
+
+table Line | text: Str {
+  empty    | ""
+  blank    | " "
+  city     | "Stadt"
+  council  | " Rat\r"
+  compound | "Stadtrat"
+}
+
+fn without_marks(marked: MarkedLines) -> Text {
+  marked.map(((_, line)) => "{line.text}\n").join("")
+}
+
+fn with_marks(marked: MarkedLines) -> Text {
+  marked.map(((count, line)) => "\u{feff}".repeat(count) + "{line.text}\n").join("")
+}
+
+test "byte-order marks at the start of a line never change an answer" (
+  entries: MarkedLines,
+  words: MarkedLines,
+) with scenarios {
+  with_tool(() => {
+    write_file("plain", without_marks(entries))
+    write_file("marked", with_marks(entries))
+    each_entry = "Stadt\nRat\nStadtrat\n"
+    expect run_command("-d marked", input: with_marks(words) + each_entry)
+      == printing(run_command("-d plain", input: without_marks(words) + each_entry).stdout)
+  })
+}
+
 test "several dictionaries make one, and a file's last line ends its entry" with scenarios {
   with_tool(() => {
     write_file("general.txt", "Stadt\nRat")
