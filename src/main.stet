@@ -29,7 +29,8 @@ type NotUtf8 = dictionary(file: Text, line_number: Int) | links
 fn read_dictionary(path: Path) -> List<Text> {
   var entries = List<Text>()
   io.reader(path).each_line(line => {
-    entries.push(line.utf8() else fail NotUtf8.dictionary(path.display(), entries.size + 1))
+    text = line.utf8() else fail NotUtf8.dictionary(path.display(), entries.size + 1)
+    entries.push(lines.content(text))
   })
 
   entries
@@ -79,7 +80,7 @@ fn split_lines(lexicon: Lexicon, edit input: io.Reader, print: fn([u8]) fails io
   while input.read_line() is some(line) {
     line_number += 1
     if line.utf8() is some(text) {
-      word = unicode.trim(text)
+      word = lines.content(text)
       print_line(if word.is_empty() { "" } else { splitter.describe(lexicon, word) }, print)
     } else {
       // One damaged line shouldn't cost an indexer the rest of its list.
