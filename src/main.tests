@@ -228,6 +228,39 @@ test "a dictionary that isn't UTF-8 is refused" with scenarios {
   })
 }
 
+test "a dictionary whose lines end in CR alone is refused" with scenarios {
+  with_tool(() => {
+    write_file("old-mac.txt", "Wahl\rPark\r")
+    expect run_command("-d old-mac.txt -d parts", input: "Stadtrat\n")
+      == refusing("\"old-mac.txt\": line 1 of the dictionary has a CR in its entry")
+  })
+}
+
+test "a dictionary in UTF-16 without a mark is refused" with scenarios {
+  with_tool(() => {
+    write_file("wide.txt", "Stadt\nRat\n".bytes.flat_map(byte => [byte, 0]))
+    expect run_command("-d wide.txt", input: "Stadtrat\n")
+      == refusing("\"wide.txt\": line 1 of the dictionary has a NUL in its entry")
+  })
+}
+
+test "a dictionary that's joined in the middle of a line is refused there" with scenarios {
+  with_tool(() => {
+    write_file("joined.txt", "\u{feff}Bad\r\n\r\nPark\u{feff}Wahl\r\nHaus\u{feff}Tor\r\n")
+    expect run_command("-d parts -d joined.txt", input: "Stadtrat\n")
+      == refusing("\"joined.txt\": line 3 of the dictionary has a byte-order mark in its entry")
+  })
+}
+
+test "words and links aren't refused for a NUL, a CR or a byte-order mark" with scenarios {
+  with_tool(() => {
+    expect run_command("-d parts", input: "Stadt\u{0}rat") == printing("? Stadt\u{0}rat\n")
+    link = each("s\rs", "\u{feff}s")  // An argument can't hold a NUL.
+    expect run_command("-d parts -l '{link}'", input: "Stadt{link}rat")
+      == printing("Stadt + ({link}) + rat\n")
+  })
+}
+
 // Stretches of bytes to make a link from. `escape` is how an argument stands for `latin1`.
 table Stretch | typed: [u8] {
   ascii       | "s"
