@@ -252,6 +252,57 @@ test "a dictionary that's joined in the middle of a line is refused there" with 
   })
 }
 
+// What a dictionary's lines are made of, and what a refusal says if one is inside an entry.
+table Symbol | bytes: [u8] | complaint: Str? {
+  letter     | "a"         | none
+  space      | " "         | none
+  cr         | "\r"        | "has a CR in its entry"
+  mark       | "\u{feff}"  | "has a byte-order mark in its entry"
+  nul        | [0]         | "has a NUL in its entry"
+  latin1     | [0xe4]      | "isn't UTF-8"
+}
+
+type Symbols = List<Symbol> where it.size <= 5
+type SymbolLines = List<Symbols> where it.size <= 3
+
+fn spelled(symbols: [Symbol]) -> List<u8> { symbols.flat_map(symbol => symbol.bytes) }
+
+fn modeled_entry(line: [Symbol]) -> List<Symbol> {
+  var entry = copy line
+  while entry.first() is some(:mark) { entry.remove(0) }
+  while entry.first() is some(:space | :cr) { entry.remove(0) }
+  while entry.last() is some(:space | :cr) { _ = entry.pop() }
+  entry
+}
+
+fn modeled_complaint(line: [Symbol]) -> Str? {
+  if line.has(:latin1) { return Symbol.latin1.complaint }
+  for symbol in modeled_entry(line) {
+    if symbol.complaint is some(complaint) { return complaint }
+  }
+
+  none
+}
+
+test "every entry is used, or else the first damaged line is named and no word is split" (
+  dictionary: SymbolLines,
+) with scenarios {
+  // Each entry is asked for as a word, and has to come back as one part.
+  words = dictionary.flat_map(line => concat([spelled(modeled_entry(line)), "\n"]))
+  var expected = printing(words.utf8_lossy())
+  for at, line in dictionary {
+    if modeled_complaint(line) is some(complaint) {
+      expected = refusing("\"drawn\": line {at + 1} of the dictionary {complaint}")
+      break
+    }
+  }
+
+  with_tool(() => {
+    write_file("drawn", dictionary.flat_map(line => concat([spelled(line), "\n"])))
+    expect run_command(each("-d parts -d drawn", "-d drawn -d parts"), input: words) == expected
+  })
+}
+
 test "words and links aren't refused for a NUL, a CR or a byte-order mark" with scenarios {
   with_tool(() => {
     expect run_command("-d parts", input: "Stadt\u{0}rat") == printing("? Stadt\u{0}rat\n")
