@@ -5,7 +5,6 @@
 - **Is "SS" the capital of "ß"?** Today it isn't. Case is compared one letter with one letter, by Unicode's simple folding, so "Maße" and "Masse" stay apart, but "FUSSBALL" is marked if the dictionary only has "Fuß" and "Ball". There are no rules for a particular language, so Turkish "İ" doesn't match "i", nor "I" "ı". Full folding would split "FUSSBALL", and would let "Maße" match "Masse".
 - **What if splits also tie on the first part?** Today the one with the fewest linking letters after that part wins, and the rest of the word is chosen by the same rules. The order of the dictionary and of the links never matters.
 - **Will a program read the output?** Today it isn't escaped, so it can be ambiguous if the dictionary or the links have " + ", parentheses or "? " in them: "A + B" may be one part or two. Tabs between the parts, or JSON, would be safer.
-- **Should a dictionary that looks damaged be refused?** Today any UTF-8 is taken as it is. So entries silently fail to match if lines end with CR alone, if a byte-order mark is in the middle of a line, or if the file is UTF-16 with only ASCII and no mark.
 
 ## Rules that must always hold
 1. The parts and linking letters, in order, spell exactly my word.
@@ -17,14 +16,16 @@
 7. Each line that I pass gets one line back, in the same order.
 8. Several dictionaries give the same answers as one that has all of their entries, whatever their order.
 9. Byte-order marks at the start of a line of UTF-8 never change an answer.
+10. Either every entry of every dictionary that I name is used, or I'm told and no word is split.
 
 ## Other rules
-- Whitespace around a word, a part or a link is dropped. Whitespace inside one counts as a letter.
+- Whitespace around a word, a part or a link is dropped. Whitespace inside one counts as a letter, except that a part can't hold a CR.
 - Blank or repeated parts and links are ignored, and a blank line of words gets a blank line back.
 - Byte-order marks at the very start of a line are dropped before the whitespace is, in dictionaries and in words. A line with nothing else on it is blank. Elsewhere in a word, and anywhere in a link, a mark counts as a letter.
 - A line of words that isn't UTF-8 comes back with its whitespace and its marks, except for one mark at the very start of the input.
 - Lines may end with LF or CR LF. A file's last line needs no line ending. Output lines end with LF.
-- A dictionary that isn't UTF-8 is refused before any word is split. So is one whose search tables would take over 4 GB. That counts all of its files together, so the message names them all.
+- If several things are wrong with the dictionaries, only the first is reported: the first file in the order given, its first bad line, and the first NUL, CR or mark in that entry. A line that isn't UTF-8 is reported as that, whatever else it holds.
+- A dictionary whose search tables would take over 4 GB is refused before any word is split. That counts all of its files together, so the message names them all.
 - Text isn't normalized: "ü" doesn't match "u" followed by a combining mark.
 - An entry may be both a part and a link. Where it stands between two parts it's a link, since that makes fewer parts.
 - A link can't contain a comma. One that isn't UTF-8 is refused before any word is split.

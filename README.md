@@ -20,7 +20,13 @@ Build it with `stet release -o out/decompound`. Then:
 
 Each line gets one line back. Parts keep the word's own spelling, links are in parentheses, and a word that can't be split is printed after `? `. Case is ignored in any alphabet, letter for letter and with no rules for a particular language, so "SS" doesn't match "ß", and Turkish "I" doesn't match "ı". A word that's in the dictionary itself is one part.
 
-The exit code is 0 even if some words can't be split. It's 1 if a word isn't UTF-8: that line is reported and marked, and the rest are still split. It's 2 for a wrong option, a file or dictionary that can't be read, or answers that can't be written. If the reader of a pipe goes away, as with `| head`, the tool ends quietly with 141.
+Byte-order marks at the very start of a line are dropped, in dictionaries and in words, so lists that each begin with one can be joined. A dictionary is refused if a line isn't UTF-8, or if an entry, without its leading marks and the whitespace around it, still holds a NUL, a CR or a byte-order mark. No word is split then, and the message names the file, its first such line and what was found:
+
+    decompound: "old-mac.txt": line 1 of the dictionary has a CR in its entry
+
+That catches lines that end in CR alone, and most UTF-16. Other encodings aren't guessed at, so a file in one that happens to pass this rule is read as UTF-8, and its entries won't match. Words and links aren't refused for a NUL, a CR or a mark.
+
+The exit code is 0 even if some words can't be split. It's 1 if a word isn't UTF-8: that line is reported and marked, and the rest are still split. It's 2 for a wrong option, a file that can't be read, a dictionary that's refused, or answers that can't be written. If the reader of a pipe goes away, as with `| head`, the tool ends quietly with 141.
 
 A dictionary of 400,000 parts takes a second or two to load and 350 to 850 MB of memory, depending on their length and alphabet. A million words then take six to ten seconds. A word's time grows with the total length of all the parts found in it, so entries that overlap themselves, like a run of 400,000 "a"s, can make one huge word take seconds.
 

@@ -25,3 +25,45 @@ pub fn content(line: Str) -> Str {
 
   unicode.trim(rest)
 }
+
+// Why a line of a dictionary is refused.
+pub table Damage | complaint: LogLine {
+  not_utf8       | "isn't UTF-8"
+  nul            | "has a NUL in its entry"
+  cr             | "has a CR in its entry"
+  mark           | "has a byte-order mark in its entry"
+}
+
+spec fn is_undamaged(text: Str) -> Bool {
+  every letter in text.chars { letter is not '\u{0}' | '\r' | '\u{feff}' }
+}
+
+// Whether a line of a dictionary may be used, and `entry` is what it lists.
+pub spec fn lists_entry(line: [u8], entry: Str) -> Bool {
+  if line.size > Size.max_items() { return false }
+  text = line.utf8() else return false
+  entry == unicode.trim(after_marks(text)) and is_undamaged(entry)
+}
+
+// Returns the entry on a line of a dictionary, which may be blank. A NUL suggests UTF-16, a CR old
+// line endings and a mark two files that were joined, and each would silently lose entries.
+pub fn entry(line: [u8]) -> Str {
+  claim if succeeds { lists_entry(line, result) }
+  claim if fails {
+    every other: Text { not lists_entry(line, other) }
+  }
+
+  text = content(line.utf8() else fail Damage.not_utf8)
+  for letter in text.chars {
+    invariant is_undamaged(text) == is_undamaged(_rest)
+
+    match letter {
+      '\u{0}' => fail Damage.nul
+      '\r' => fail Damage.cr
+      '\u{feff}' => fail Damage.mark
+      else => {}
+    }
+  }
+
+  text
+}

@@ -24,13 +24,17 @@ Options is cli.Cli {
   dictionaries as "-d --dictionary FILE", links as "-l --links LIST", words as "WORDS"
 }
 
-type NotUtf8 = dictionary(file: Text, line_number: Int) | links
+type DamagedDictionary { file: Text, line_number: Int, damage: lines.Damage }
+type LinksNotUtf8 {}
 
 fn read_dictionary(path: Path) -> List<Text> {
   var entries = List<Text>()
   io.reader(path).each_line(line => {
-    text = line.utf8() else fail NotUtf8.dictionary(path.display(), entries.size + 1)
-    entries.push(lines.content(text))
+    entry = lines.entry(line) catch damage {
+      fail DamagedDictionary { file: path.display(), line_number: entries.size + 1, damage }
+    }
+
+    entries.push(entry)
   })
 
   entries
@@ -38,7 +42,7 @@ fn read_dictionary(path: Path) -> List<Text> {
 
 fn parse_links(argument: Str) -> List<Text> {
   // An argument is always text, because any bytes that aren't UTF-8 have been escaped.
-  list = system.raw_name_bytes(argument).into_text() else fail NotUtf8.links
+  list = system.raw_name_bytes(argument).into_text() else fail LinksNotUtf8 {}
   list.split(',').map(link => copy link)
 }
 
@@ -114,9 +118,9 @@ fn main() -> u8 {
   run(options) catch e {
     match e {
       io.Error(reason) => io.report(2, "decompound: {reason}")
-      NotUtf8(:dictionary(file, line_number)) =>
-        report_refusal([file], "line {line_number} of the dictionary isn't UTF-8")
-      NotUtf8(:links) => io.report(2, "decompound: --links isn't UTF-8")
+      DamagedDictionary { file, line_number, damage } =>
+        report_refusal([file], "line {line_number} of the dictionary {damage.complaint}")
+      LinksNotUtf8(_) => io.report(2, "decompound: --links isn't UTF-8")
       search.TooLarge(_) => {
         files = options.dictionaries.map(file => file.path().display())
         report_refusal(files, "the dictionary is too large: searching it would take over 4 GB")
