@@ -37,6 +37,9 @@ These hold for every word, dictionary and list of links:
 - Each link has a part on both sides.
 - Every part is in the dictionary and every link is on the list, ignoring case. This rests on a check at run time: each match that the search reports is compared with its entry, and a false one stops the tool.
 - Each line that's read gets one answer before the next is read, until the input ends or reading or writing fails. The answer is the one for that line, and has no line feed in it.
+- No word is split until every dictionary that's named has been read to its end. The entries that are used are just those on the lines that were read.
+- A dictionary's line is refused just if it isn't UTF-8, or its entry holds a NUL, a CR or a byte-order mark. No word is split then.
+- Byte-order marks at the start of a line of UTF-8 never change the word or the entry that's taken from it.
 - No index, offset or count in this program's own code goes out of range, unless the count of lines passes 2^63.
 
 These hold too, provided that the search in src/search.stet misses no match:
@@ -45,12 +48,14 @@ These hold too, provided that the search in src/search.stet misses no match:
 
 That search looks for the entries in the word, byte for byte, once case has been folded in both. It's done by the library multi_search, which has no proof for overlapping matches. Folding the case before it, and mapping its matches back to the word, are proved to lose no part or link.
 
-The proofs begin at the lists of entries and at each line that has been read, and end where an answer is handed over to be printed. They take "case" and "whitespace" as Stet's unicode library defines them. They don't say that a word is answered in any given time, or that memory suffices.
+The proofs begin at the lists of dictionary files and of links, and at each line that has been read, and end where an answer is handed over to be printed. They take "case" and "whitespace" as Stet's unicode library defines them. They don't say that a word is answered in any given time, or that memory suffices.
 
 ## What's only tested
 - That the search misses no match. It's compared with trying each entry at each offset, for small and large sets of entries.
 - That each match is found only once, however often its entry is repeated.
 - Which letters differ only in case, and that text isn't normalized.
 - Further ties. They're compared with a model that tries every split.
-- Options, turning the dictionary file and `--links` into lists of entries, cutting the input into lines, and printing each answer with its line feed and nothing else.
+- That several dictionaries give the very same answers as one with all their entries, in any order, even where splits tie.
+- That a refusal names the right file, the first bad line and what was found there.
+- Options, turning `--links` into a list, cutting the dictionaries and the words into lines, and printing each answer with its line feed and nothing else.
 - Exit codes, including those for answers that can't be written and for a dictionary that's too large, and large inputs.

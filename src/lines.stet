@@ -26,6 +26,11 @@ pub fn content(line: Str) -> Str {
   unicode.trim(rest)
 }
 
+pub proof fn leading_mark_changes_nothing(line: Str, marked: Str) {
+  require marked.bytes == [0xef, 0xbb, 0xbf] + line.bytes
+  claim content(marked) == content(line)
+}
+
 // Why a line of a dictionary is refused.
 pub table Damage | complaint: LogLine {
   not_utf8       | "isn't UTF-8"

@@ -28,15 +28,58 @@ type DamagedDictionary { file: Text, line_number: Int, damage: lines.Damage }
 type LinksNotUtf8 {}
 
 fn read_dictionary(path: Path) -> List<Text> {
-  var entries = List<Text>()
-  io.reader(path).each_line(line => {
+  // Unless it fails, the file is read to its end, and no line's entry is left out.
+  claim before io.Reader.read_line(reader, _) { reader.name == path.display() }
+  claim if succeeds { last io.Reader.read_line returned none }
+  claim if succeeds {
+    every io.Reader.read_line returned outcome {
+      if outcome is some(line) {
+        any entry in result { lines.lists_entry(line, entry) }
+      }
+    }
+  }
+
+  // It adds no entry of its own.
+  claim if succeeds {
+    every entry in result {
+      any io.Reader.read_line returned some(line) { lines.lists_entry(line, entry) }
+    }
+  }
+
+  // It has no other way to use up the file.
+  claim never uses files except [io.reader, io.Reader.read_line]
+  claim never uses Stdin except [io.Reader.read_line]
+
+  var input = io.reader(path), entries = List<Text>()
+  while input.read_line() is some(line) {
     entry = lines.entry(line) catch damage {
       fail DamagedDictionary { file: path.display(), line_number: entries.size + 1, damage }
     }
 
     entries.push(entry)
-  })
+  }
 
+  entries
+}
+
+fn read_dictionaries(files: [cli.File]) -> List<Text> {
+  // Unless it fails, each file is read in turn, and the result has just the entries of them all.
+  claim before read_dictionary(path) {
+    files.get(read_dictionary.calls.size) is some(file) and identical(path, file.path())
+  }
+
+  claim if succeeds {
+    read_dictionary.calls.size == files.size and read_dictionary never failed _
+  }
+
+  claim if succeeds {
+    every entry: Text {
+      result.has(entry) == any read_dictionary returned listed { listed.has(entry) }
+    }
+  }
+
+  var entries = List<Text>()
+  for file in files { entries.append(read_dictionary(file.path())) }
   entries
 }
 
@@ -98,10 +141,16 @@ fn split_lines(lexicon: Lexicon, edit input: io.Reader, print: fn([u8]) fails io
 }
 
 fn run(options: Options) -> u8 {
+  // No word is split until the dictionaries have been read, and then it's by just their entries.
+  claim before split_lines(lexicon, _, _) {
+    last read_dictionaries(files) returned entries
+      and identical(files, options.dictionaries)
+      and lexicon.dictionary == entries.map(entry => unicode.trim(entry))
+  }
+
   var input = io.reader_or_stdin(options.words?.path())
   links = options.links.flat_map(argument => parse_links(argument))
-  entries = options.dictionaries.flat_map(file => read_dictionary(file.path()))
-  lexicon = Lexicon(entries, links)
+  lexicon = Lexicon(read_dictionaries(options.dictionaries), links)
   var is_all_text = true
   io.with_stdout(print => { is_all_text = split_lines(lexicon, edit input, print) })
   if is_all_text { 0 } else { 1 }
