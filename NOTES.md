@@ -1,10 +1,7 @@
 # Notes
 
 ## Open questions about the spec
-- **Should a compound that's in the dictionary itself be split?** Today it isn't: one part is the fewest, so it's printed whole, with no marker. To have it split, leave it out of the dictionary.
-- **Is "SS" the capital of "ß"?** Today it isn't. Case is compared one letter with one letter, by Unicode's simple folding, so "Maße" and "Masse" stay apart, but "FUSSBALL" is marked if the dictionary only has "Fuß" and "Ball". There are no rules for a particular language, so Turkish "İ" doesn't match "i", nor "I" "ı". Full folding would split "FUSSBALL", and would let "Maße" match "Masse".
-- **What if splits also tie on the first part?** Today the one with the fewest linking letters after that part wins, and the rest of the word is chosen by the same rules. The order of the dictionary and of the links never matters.
-- **Will a program read the output?** Today it isn't escaped, so it can be ambiguous if the dictionary or the links have " + ", parentheses or "? " in them: "A + B" may be one part or two. Tabs between the parts, or JSON, would be safer.
+None.
 
 ## Rules that must always hold
 1. The parts and linking letters, in order, spell exactly my word.
@@ -26,6 +23,8 @@
 - Lines may end with LF or CR LF. A file's last line needs no line ending. Output lines end with LF.
 - If several things are wrong with the dictionaries, only the first is reported: the first file in the order given, its first bad line, and the first NUL, CR or mark in that entry. A line that isn't UTF-8 is reported as that, whatever else it holds.
 - A dictionary whose search tables would take over 4 GB is refused before any word is split. That counts all of its files together, so the message names them all.
+- Case is compared by Unicode's simple folding, so "Maße" and "Masse" stay apart.
+- If splits also tie on the first part, the one with the fewest linking letters after that part wins, and the rest of the word is chosen by the same rules. The order of the entries and of the links never matters.
 - Text isn't normalized: "ü" doesn't match "u" followed by a combining mark.
 - An entry may be both a part and a link. Where it stands between two parts it's a link, since that makes fewer parts.
 - A link can't contain a comma. One that isn't UTF-8 is refused before any word is split.
