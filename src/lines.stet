@@ -17,11 +17,7 @@ pub fn content(line: Str) -> Str {
   claim result == unicode.trim(after_marks(line))
 
   var rest = line
-  while rest.strip_prefix(byte_order_mark) is some(shorter) {
-    invariant after_marks(rest) == after_marks(line)
-
-    rest = shorter
-  }
+  while rest.strip_prefix(byte_order_mark) is some(shorter) { rest = shorter }
 
   unicode.trim(rest)
 }
