@@ -46,7 +46,12 @@ fn read_dictionary(path: Path) -> List<Text> {
     }
   }
 
-  // It has no other way to use up the file.
+  // It gives up just on a failed read or a damaged line, and has no other way to use up the file.
+  claim fails == (io.reader failed _ or io.Reader.read_line failed _ or lines.entry failed _)
+  claim before lines.entry(judged) {
+    last io.Reader.read_line returned some(line) and judged == line
+  }
+
   claim never uses files except [io.reader, io.Reader.read_line]
   claim never uses Stdin except [io.Reader.read_line]
 
@@ -68,10 +73,8 @@ fn read_dictionaries(files: [cli.File]) -> List<Text> {
     files.get(read_dictionary.calls.size) is some(file) and identical(path, file.path())
   }
 
-  claim if succeeds {
-    read_dictionary.calls.size == files.size and read_dictionary never failed _
-  }
-
+  claim fails == (read_dictionary failed _)
+  claim if succeeds { read_dictionary.calls.size == files.size }
   claim if succeeds {
     every entry: Text {
       result.has(entry) == any read_dictionary returned listed { listed.has(entry) }
