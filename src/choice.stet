@@ -8,21 +8,21 @@ pub type Kind = part | link
 pub data Piece { kind: Kind, start: Size, end: Size } where start < end
 
 // A way to finish the word: the piece that comes first, and how many parts it takes in all.
-data Ending { first: Piece, parts: Int }
+data Tail { first: Piece, parts: Int }
 
-// The best endings that are known so far, for each offset from 0 to the word's size.
-data Endings {
-  part_first: List<Ending?>,  // for the start of the word, or after a link
-  any_first: List<Ending?>,   // for after a part
+// The best tails that are known so far, for each offset from 0 to the word's size.
+data Tails {
+  part_first: List<Tail?>,  // for the start of the word, or after a link
+  any_first: List<Tail?>,   // for after a part
 }
 
 // Whether `pieces` is a valid split of a word, made of pieces that were `found` in it.
 pub spec fn is_split(pieces: [Piece], word_size: Int, found: [Piece]) -> Bool {
-  is_ending(pieces, word_size, found) and pieces[0].kind is :part and pieces[0].start == 0
+  is_tail(pieces, word_size, found) and pieces[0].kind is :part and pieces[0].start == 0
 }
 
 // Whether `pieces` is a chain whose last piece is a part that ends the word.
-pub spec fn is_ending(pieces: [Piece], word_size: Int, found: [Piece]) -> Bool {
+pub spec fn is_tail(pieces: [Piece], word_size: Int, found: [Piece]) -> Bool {
   is_chain(pieces, found)
     and pieces[pieces.size - 1].kind is :part
     and pieces[pieces.size - 1].end == word_size
@@ -55,22 +55,22 @@ pub fn best_split(word_size: Size, found: [Piece]) -> List<Piece>? {
   }
 
   by_start = found.sorted_by(piece => piece.start)
-  endings = best_endings(word_size, by_start)
+  tails = best_tails(word_size, by_start)
   prove every other: List<Piece> {
     if is_split(other, word_size, found) {
-      endings.part_first[0] is some(best) and best.is_as_good_as(other[0], part_count(other))
+      tails.part_first[0] is some(best) and best.is_as_good_as(other[0], part_count(other))
     }
   } by {
-    no_ending_is_missed(endings, word_size, found, other)
+    no_tail_is_missed(tails, word_size, found, other)
   }
 
-  ending = try endings.part_first[0]
-  endings.follow(ending, proof_only(word_size), proof_only(found))
+  tail = try tails.part_first[0]
+  tails.follow(tail, proof_only(word_size), proof_only(found))
 }
 
-// Works from the end of the word to its start, so that the endings after a piece are final by the
+// Works from the end of the word to its start, so that the tails after a piece are final by the
 // time that the piece is tried.
-fn best_endings(word_size: Size, by_start: [Piece]) -> Endings {
+fn best_tails(word_size: Size, by_start: [Piece]) -> Tails {
   proved require every piece in by_start { piece.end <= word_size }
   proved require every i in 0..by_start.size {
     every j in i..by_start.size { by_start[i].start <= by_start[j].start }
@@ -78,26 +78,26 @@ fn best_endings(word_size: Size, by_start: [Piece]) -> Endings {
 
   claim result.is_sound(word_size, by_start) and result.has_tried_all(word_size, by_start)
 
-  var endings = Endings {
+  var tails = Tails {
     part_first: List.filled(word_size + 1, none),
     any_first: List.filled(word_size + 1, none),
   }
 
   for at, piece in reverse by_start {
-    // Each entry is a real ending, and none of the pieces tried so far can improve on it.
-    invariant endings.is_sound(word_size, by_start[at..])
-      and endings.has_tried_all(word_size, by_start[at..])
+    // Each entry is a real tail, and none of the pieces tried so far can improve on it.
+    invariant tails.is_sound(word_size, by_start[at..])
+      and tails.has_tried_all(word_size, by_start[at..])
 
-    ending = endings.starting_with(piece, word_size) else continue
-    keep_better(edit endings.any_first[piece.start], ending)
-    if piece.kind is :part { keep_better(edit endings.part_first[piece.start], ending) }
+    tail = tails.starting_with(piece, word_size) else continue
+    keep_better(edit tails.any_first[piece.start], tail)
+    if piece.kind is :part { keep_better(edit tails.part_first[piece.start], tail) }
   }
 
-  endings
+  tails
 }
 
-// Returns the best ending that may come after `piece`.
-fn Endings.after(self, piece: Piece) -> Ending? {
+// Returns the best tail that may come after `piece`.
+fn Tails.after(self, piece: Piece) -> Tail? {
   proved require piece.end < @any_first.size and piece.end < @part_first.size
 
   match piece.kind {
@@ -106,25 +106,25 @@ fn Endings.after(self, piece: Piece) -> Ending? {
   }
 }
 
-// Returns the best ending whose first piece is `first`, or none if that piece leads nowhere.
-fn Endings.starting_with(self, first: Piece, word_size: Size) -> Ending? {
+// Returns the best tail whose first piece is `first`, or none if that piece leads nowhere.
+fn Tails.starting_with(self, first: Piece, word_size: Size) -> Tail? {
   proved require @has_size(word_size)
     and first.end <= word_size
     and @parts_after(first) <= word_size
 
-  if first.kind is :part and first.end == word_size { return Ending { first, parts: 1 } }
+  if first.kind is :part and first.end == word_size { return Tail { first, parts: 1 } }
   rest = try @after(first)
-  Ending { first, parts: if first.kind is :part { rest.parts + 1 } else { rest.parts } }
+  Tail { first, parts: if first.kind is :part { rest.parts + 1 } else { rest.parts } }
 }
 
-fn keep_better(edit best: Ending?, other: Ending) {
+fn keep_better(edit best: Tail?, other: Tail) {
   if best is some(kept) and not other.is_better_than(kept) { return }
   best = other
 }
 
-// Compares two endings that start at the same offset. Fewer parts win, then no link or a shorter
+// Compares two tails that start at the same offset. Fewer parts win, then no link or a shorter
 // one, and then a longer first part.
-fn Ending.is_better_than(self, other: Ending) -> Bool {
+fn Tail.is_better_than(self, other: Tail) -> Bool {
   if @parts != other.parts { return @parts < other.parts }
   match (@first.kind, other.first.kind) {
     (:part, :part) => @first.end > other.first.end
@@ -134,24 +134,24 @@ fn Ending.is_better_than(self, other: Ending) -> Bool {
   }
 }
 
-// Returns all the pieces of an ending.
-fn Endings.follow(
+// Returns all the pieces of a tail.
+fn Tails.follow(
   self,
-  ending: Ending,
+  tail: Tail,
   word_size: ProofOnly<Size>,
   found: ProofOnly<[Piece]>,
 ) -> List<Piece> {
-  proved require @is_sound(word_size, found) and @leads_to_end(ending, word_size, found)
-  claim is_ending(result, word_size, found)
-  claim result[0] == ending.first and part_count(result) == ending.parts
+  proved require @is_sound(word_size, found) and @leads_to_end(tail, word_size, found)
+  claim is_tail(result, word_size, found)
+  claim result[0] == tail.first and part_count(result) == tail.parts
 
-  var pieces: List<Piece> = [ending.first], last = ending.first
+  var pieces: List<Piece> = [tail.first], last = tail.first
   while @after(last) is some(rest) {
     invariant is_chain(pieces, found)
-      and pieces[0] == ending.first
+      and pieces[0] == tail.first
       and pieces[pieces.size - 1] == last
     invariant last.end <= word_size and @can_finish(last, word_size)
-    invariant part_count(pieces) + @parts_after(last) == ending.parts
+    invariant part_count(pieces) + @parts_after(last) == tail.parts
 
     last = rest.first
     pieces.push(last)
