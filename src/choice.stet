@@ -1,14 +1,18 @@
-// Chooses the best split of a word, from the parts and links that were found in it. This module
-// sees only their positions, and never the letters.
+// Chooses the best split of a word, from the parts, links and endings that were found in it. This
+// module sees only their positions, and never the letters.
 part proofs/choice
 
-pub type Kind = part | link
+pub table Kind | is_part: Bool | is_change: Bool | may_be_last: Bool {
+  part         | true          | false           | true
+  link         | false         | false           | false
+  ending       | false         | true            | true
+}
 
-// A dictionary part or a link, which covers the word's bytes from `start` up to `end`.
+// A part, a link or an ending, which covers the word's bytes from `start` up to `end`.
 pub data Piece { kind: Kind, start: Size, end: Size } where start < end
 
-// A way to finish the word: the piece that comes first, and how many parts it takes in all.
-data Tail { first: Piece, parts: Int }
+// A way to finish the word: the piece that comes first, and the parts and changes in all.
+data Tail { first: Piece, parts: Int, changes: Int }
 
 // The best tails that are known so far, for each offset from 0 to the word's size.
 data Tails {
@@ -18,29 +22,31 @@ data Tails {
 
 // Whether `pieces` is a valid split of a word, made of pieces that were `found` in it.
 pub spec fn is_split(pieces: [Piece], word_size: Int, found: [Piece]) -> Bool {
-  is_tail(pieces, word_size, found) and pieces[0].kind is :part and pieces[0].start == 0
+  is_tail(pieces, word_size, found) and pieces[0].kind.is_part and pieces[0].start == 0
 }
 
-// Whether `pieces` is a chain whose last piece is a part that ends the word.
+// Whether `pieces` is a chain whose last piece is a part or an ending, and ends the word.
 pub spec fn is_tail(pieces: [Piece], word_size: Int, found: [Piece]) -> Bool {
   is_chain(pieces, found)
-    and pieces[pieces.size - 1].kind is :part
+    and pieces[pieces.size - 1].kind.may_be_last
     and pieces[pieces.size - 1].end == word_size
 }
 
-// Whether `pieces` were all found, and follow each other with no gap, overlap or two links in a
-// row.
+// Whether `pieces` were all found, and follow each other with no gap or overlap. Of any two in a
+// row one is a part, and nothing follows an ending.
 pub spec fn is_chain(pieces: [Piece], found: [Piece]) -> Bool {
   pieces.size > 0 and (every piece in pieces { found.has(piece) }) and every i in 1..pieces.size {
     pieces[i - 1].end == pieces[i].start
-      and (pieces[i - 1].kind is :part or pieces[i].kind is :part)
+      and pieces[i - 1].kind is not :ending
+      and (pieces[i - 1].kind.is_part or pieces[i].kind.is_part)
   }
 }
 
-pub spec fn part_count(pieces: [Piece]) -> Int { pieces.count(piece => piece.kind is :part) }
+pub spec fn part_count(pieces: [Piece]) -> Int { pieces.count(piece => piece.kind.is_part) }
+pub spec fn change_count(pieces: [Piece]) -> Int { pieces.count(piece => piece.kind.is_change) }
 
-// Returns the split with the fewest parts, and of those the one with the longest first part, or
-// none if the word has no split. `found` may be in any order, and may have repeats.
+// Returns the split with the fewest parts, then the fewest changes and then the longest first part,
+// or none if the word has no split. `found` may be in any order, and may have repeats.
 pub fn best_split(word_size: Size, found: [Piece]) -> List<Piece>? {
   require every piece in found { piece.end <= word_size }
   claim if result is some(chosen) { is_split(chosen, word_size, found) }
@@ -50,7 +56,10 @@ pub fn best_split(word_size: Size, found: [Piece]) -> List<Piece>? {
     if is_split(other, word_size, found) {
       result is some(chosen)
         and part_count(chosen) <= part_count(other)
-        and if part_count(chosen) == part_count(other) { chosen[0].end >= other[0].end }
+        and if part_count(chosen) == part_count(other) {
+          change_count(chosen) <= change_count(other)
+            and if change_count(chosen) == change_count(other) { chosen[0].end >= other[0].end }
+        }
     }
   }
 
@@ -58,7 +67,8 @@ pub fn best_split(word_size: Size, found: [Piece]) -> List<Piece>? {
   tails = best_tails(word_size, by_start)
   prove every other: List<Piece> {
     if is_split(other, word_size, found) {
-      tails.part_first[0] is some(best) and best.is_as_good_as(other[0], part_count(other))
+      tails.part_first[0] is some(best)
+        and best.is_as_good_as(other[0], part_count(other), change_count(other))
     }
   } by {
     no_tail_is_missed(tails, word_size, found, other)
@@ -90,7 +100,7 @@ fn best_tails(word_size: Size, by_start: [Piece]) -> Tails {
 
     tail = tails.starting_with(piece, word_size) else continue
     keep_better(edit tails.any_first[piece.start], tail)
-    if piece.kind is :part { keep_better(edit tails.part_first[piece.start], tail) }
+    if piece.kind.is_part { keep_better(edit tails.part_first[piece.start], tail) }
   }
 
   tails
@@ -103,6 +113,7 @@ fn Tails.after(self, piece: Piece) -> Tail? {
   match piece.kind {
     :part => @any_first[piece.end]
     :link => @part_first[piece.end]
+    :ending => none
   }
 }
 
@@ -111,10 +122,12 @@ fn Tails.starting_with(self, first: Piece, word_size: Size) -> Tail? {
   proved require @has_size(word_size)
     and first.end <= word_size
     and @parts_after(first) <= word_size
+    and @changes_after(first) <= word_size
 
-  if first.kind is :part and first.end == word_size { return Tail { first, parts: 1 } }
+  (parts, changes) = (Int(first.kind.is_part), Int(first.kind.is_change))
+  if first.kind.may_be_last and first.end == word_size { return Tail { first, parts, changes } }
   rest = try @after(first)
-  Tail { first, parts: if first.kind is :part { rest.parts + 1 } else { rest.parts } }
+  Tail { first, parts: parts + rest.parts, changes: changes + rest.changes }
 }
 
 fn keep_better(edit best: Tail?, other: Tail) {
@@ -122,15 +135,16 @@ fn keep_better(edit best: Tail?, other: Tail) {
   best = other
 }
 
-// Compares two tails that start at the same offset. Fewer parts win, then no link or a shorter
-// one, and then a longer first part.
+// Compares two tails that start at the same offset. Fewer parts win, then fewer changes, then no
+// link or a shorter one, and then a longer first part.
 fn Tail.is_better_than(self, other: Tail) -> Bool {
   if @parts != other.parts { return @parts < other.parts }
-  match (@first.kind, other.first.kind) {
-    (:part, :part) => @first.end > other.first.end
-    (:part, :link) => true
-    (:link, :part) => false
-    (:link, :link) => @first.end < other.first.end
+  if @changes != other.changes { return @changes < other.changes }
+  match (@first.kind.is_part, other.first.kind.is_part) {
+    (true, true) => @first.end > other.first.end
+    (true, false) => true
+    (false, true) => false
+    (false, false) => @first.end < other.first.end
   }
 }
 
@@ -144,6 +158,7 @@ fn Tails.follow(
   proved require @is_sound(word_size, found) and @leads_to_end(tail, word_size, found)
   claim is_tail(result, word_size, found)
   claim result[0] == tail.first and part_count(result) == tail.parts
+  claim change_count(result) == tail.changes
 
   var pieces: List<Piece> = [tail.first], last = tail.first
   while @after(last) is some(rest) {
@@ -152,6 +167,7 @@ fn Tails.follow(
       and pieces[pieces.size - 1] == last
     invariant last.end <= word_size and @can_finish(last, word_size)
     invariant part_count(pieces) + @parts_after(last) == tail.parts
+    invariant change_count(pieces) + @changes_after(last) == tail.changes
 
     last = rest.first
     pieces.push(last)

@@ -1,5 +1,6 @@
 fn part_at(start: Size, end: Size) -> Piece { Piece { kind: :part, start, end } }
 fn link_at(start: Size, end: Size) -> Piece { Piece { kind: :link, start, end } }
+fn ending_at(start: Size, end: Size) -> Piece { Piece { kind: :ending, start, end } }
 
 // Checks the choice with the pieces found in both orders.
 fn expect_choice(word_size: Size, chosen: [Piece], others: [Piece]) {
@@ -52,5 +53,26 @@ test "a further tie goes to the fewest linking letters, and then the longest nex
   expect_choice(4, [part_at(0, 1), part_at(1, 3), part_at(3, 4)], others: [
     part_at(1, 2),
     part_at(2, 4),
+  ])
+}
+
+test "an ending comes straight after the last part, and ends the word" {
+  expect_choice(2, [part_at(0, 1), ending_at(1, 2)], others: [])
+  expect best_split(1, [ending_at(0, 1)]) is none
+  expect best_split(3, [part_at(0, 1), ending_at(1, 2)]) is none
+  expect best_split(3, [part_at(0, 1), ending_at(1, 2), part_at(2, 3)]) is none
+  expect best_split(3, [part_at(0, 1), ending_at(1, 2), ending_at(2, 3)]) is none
+  expect best_split(3, [part_at(0, 1), link_at(1, 2), ending_at(2, 3)]) is none
+}
+
+test "an ending doesn't count as a part" {
+  expect_choice(2, [part_at(0, 1), ending_at(1, 2)], others: [part_at(1, 2)])
+}
+
+test "having no ending beats a longer first part" {
+  expect_choice(4, [part_at(0, 1), part_at(1, 4)], others: [
+    part_at(0, 2),
+    part_at(2, 3),
+    ending_at(3, 4),
   ])
 }

@@ -1,4 +1,4 @@
-// Finds every dictionary part and every link that occurs in a word, whatever its case.
+// Finds every dictionary part, link and ending that occurs in a word, whatever its case.
 part proofs/lexicon
 
 import unicode
@@ -10,16 +10,21 @@ pub type Lexicon {
   // The entries that the user gave, without the whitespace around them, for claims to refer to.
   pub readonly dictionary: ProofOnly<List<Str>>,
   pub readonly link_list: ProofOnly<List<Str>>,
+  pub readonly ending_list: ProofOnly<List<Str>>,
   parts: Needles,
   links: Needles,
+  endings: Needles,
 }
   claim are_needles_for(@parts.texts, @dictionary) and are_needles_for(@links.texts, @link_list)
+  claim are_needles_for(@endings.texts, @ending_list)
 
-// Whether `text` is a part in the dictionary, or a link on the list, whatever its case.
+// Whether `text` is a part in the dictionary, or a link or an ending on its list, whatever its
+// case.
 pub spec fn Lexicon.lists(self, kind: Kind, text: [u8]) -> Bool {
   match kind {
     :part => is_listed(text, @dictionary)
     :link => is_listed(text, @link_list)
+    :ending => is_listed(text, @ending_list)
   }
 }
 
@@ -36,21 +41,27 @@ pub spec fn Lexicon.occurs_in(self, word: Str, piece: Piece) -> Bool {
 
 // Whether the byte-for-byte search reports every match. This is only tested, in search.tests.
 pub spec fn Lexicon.search_misses_nothing(self) -> Bool {
-  @parts.misses_nothing() and @links.misses_nothing()
+  @parts.misses_nothing() and @links.misses_nothing() and @endings.misses_nothing()
 }
 
 // Whitespace around an entry is dropped, and blank or repeated entries are ignored.
-pub fn Lexicon.new(parts: [Text], links: [Text]) -> Lexicon {
+pub fn Lexicon.new(parts: [Text], links: [Text], endings: [Text] = []) -> Lexicon {
   claim if succeeds { result.dictionary == parts.map(part => unicode.trim(part)) }
   claim if succeeds { result.link_list == links.map(link => unicode.trim(link)) }
+  claim if succeeds {
+    result.ending_list == endings.map(ending => unicode.trim(ending))
+  }
 
   dictionary = parts.map(part => unicode.trim(part))
   link_list = links.map(link => unicode.trim(link))
+  ending_list = endings.map(ending => unicode.trim(ending))
   Lexicon {
     dictionary: proof_only(dictionary),
     link_list: proof_only(link_list),
+    ending_list: proof_only(ending_list),
     parts: needles_for(dictionary),
     links: needles_for(link_list),
+    endings: needles_for(ending_list),
   }
 }
 
@@ -76,17 +87,22 @@ pub fn Lexicon.find_in(self, word: Str) -> List<Piece> {
   folded = fold(word)
   parts = folded.find_all(@parts, :part, proof_only(word))
   links = folded.find_all(@links, :link, proof_only(word))
+  endings = folded.find_all(@endings, :ending, proof_only(word))
 
   // Only blank entries have no needle, and a piece never folds to a blank text.
   prove every piece: Piece {
     if @occurs_in(word, piece) {
-      folds_to_needle(word, piece, if piece.kind is :part { @parts } else { @links })
+      match piece.kind {
+        :part => folds_to_needle(word, piece, @parts)
+        :link => folds_to_needle(word, piece, @links)
+        :ending => folds_to_needle(word, piece, @endings)
+      }
     }
   } by {
     folded_is_text(word.bytes[piece.start..piece.end])
   }
 
-  parts + links
+  parts + links + endings
 }
 
 // A word with its case folded. That can change a letter's size in bytes, as from "ẞ" to "ß", so

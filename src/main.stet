@@ -1,4 +1,4 @@
-// decompound --dictionary FILE [--dictionary FILE]... [--links LIST] [WORDS]
+// decompound --dictionary FILE [--dictionary FILE]... [--links LIST] [--endings LIST] [WORDS]
 //
 // Reads the dictionaries, and then answers each line of words as it arrives.
 must be proved
@@ -17,15 +17,19 @@ import ./splitter
 data Options {
   dictionaries: List<cli.File>,  // the parts, one on each line (required)
   links: List<Text>,             // letters that may join two parts, with commas between, as in s,en
+  endings: List<Text>,           // letters that may follow the last part, as in n,en,er
   words: cli.FileOrDash?,        // the words, one on each line (default: standard input)
 } where dictionaries.size > 0, "--dictionary is needed"
 
 Options is cli.Cli {
-  dictionaries as "-d --dictionary FILE", links as "-l --links LIST", words as "WORDS"
+  dictionaries as "-d --dictionary FILE",
+  links as "-l --links LIST",
+  endings as "--endings LIST",
+  words as "WORDS"
 }
 
 type DamagedDictionary { file: Text, line_number: Int, damage: lines.Damage }
-type LinksNotUtf8 {}
+type ListNotUtf8 { option: Text }
 
 fn read_dictionary(path: Path) -> List<Text> {
   // Unless it fails, the file is read to its end, and no line's entry is left out.
@@ -86,10 +90,13 @@ fn read_dictionaries(files: [cli.File]) -> List<Text> {
   entries
 }
 
-fn parse_links(argument: Str) -> List<Text> {
-  // An argument is always text, because any bytes that aren't UTF-8 have been escaped.
-  list = system.raw_name_bytes(argument).into_text() else fail LinksNotUtf8 {}
-  list.split(',').map(link => copy link)
+// Returns the items of a list whose option may have been repeated.
+fn parse_list(option: Str, arguments: [Text]) -> List<Text> {
+  arguments.flat_map(argument => {
+    // An argument is always text, because any bytes that aren't UTF-8 have been escaped.
+    list = system.raw_name_bytes(argument).into_text() else fail ListNotUtf8 { option }
+    list.split(',').map(item => copy item)
+  })
 }
 
 // Whether `answer` is what a line of words should get back. No real line is too long for `utf8`,
@@ -152,8 +159,9 @@ fn run(options: Options) -> u8 {
   }
 
   var input = io.reader_or_stdin(options.words?.path())
-  links = options.links.flat_map(argument => parse_links(argument))
-  lexicon = Lexicon(read_dictionaries(options.dictionaries), links)
+  links = parse_list("--links", options.links)
+  endings = parse_list("--endings", options.endings)
+  lexicon = Lexicon(read_dictionaries(options.dictionaries), links, endings)
   var is_all_text = true
   io.with_stdout(print => { is_all_text = split_lines(lexicon, edit input, print) })
   if is_all_text { 0 } else { 1 }
@@ -172,7 +180,7 @@ fn main() -> u8 {
       io.Error(reason) => io.report(2, "decompound: {reason}")
       DamagedDictionary { file, line_number, damage } =>
         report_refusal([file], "line {line_number} of the dictionary {damage.complaint}")
-      LinksNotUtf8(_) => io.report(2, "decompound: --links isn't UTF-8")
+      ListNotUtf8 { option } => io.report(2, "decompound: {option} isn't UTF-8")
       search.TooLarge(_) => {
         files = options.dictionaries.map(file => file.path().display())
         report_refusal(files, "the dictionary is too large: searching it would take over 4 GB")

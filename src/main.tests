@@ -37,6 +37,20 @@ test "links are listed with commas, or by repeating the option" with scenarios {
   })
 }
 
+test "an ending may follow the last part, and is printed in braces" with scenarios {
+  with_tool(() => {
+    write_file("parts", "Haus\nTür\nReis\nFeld\ner\nEi\n")
+    command = "-d parts -l s --endings en,er --endings ' S ,'"
+    expect run_command(command, input: "Haustüren\nTÜREN\nEier\nReisfelder\nReisfelds\ner\n")
+      == printing(
+        "Haus + tür + \{en}\nTÜR + \{EN}\nEi + \{er}\nReis + feld + \{er}\n"
+          + "Reis + feld + \{s}\ner\n"
+      )
+    expect run_command(command, input: "en\n\nHaustürens\nHaustürsen\nTürenhaus\n")
+      == printing("? en\n\n? Haustürens\n? Haustürsen\n? Türenhaus\n")
+  })
+}
+
 test "each line gets one line back, even a blank one" with scenarios {
   with_tool(() => {
     expect run_command("-d parts", input: "\n Stadtrat\t\n  \nStadt Rat\nRat\nRat\n")
@@ -335,6 +349,20 @@ test "a link joins parts just as it was typed, or is refused if it isn't UTF-8" 
   with_tool(() => {
     command = shlex.join(["-d", "parts", "-l", system.decode_file_name(typed)])
     expect run_command(command, input: concat(["Stadt", typed, "rat"])) == expected
+  })
+}
+
+test "an ending is read as it was typed, or is refused if it isn't UTF-8" (ending: Link)
+    with scenarios {
+  typed = ending.flat_map(stretch => stretch.typed)
+  expected = match typed.utf8() {
+    some(text) => printing("Rat + \{{text}}\n")
+    none => refusing("--endings isn't UTF-8")
+  }
+
+  with_tool(() => {
+    command = shlex.join(["-d", "parts", "--endings", system.decode_file_name(typed)])
+    expect run_command(command, input: concat(["Rat", typed])) == expected
   })
 }
 

@@ -7,40 +7,52 @@ import ./lexicon { Lexicon }
 // What's printed before a word that can't be split.
 pub const marker: Str = "? "
 
-// A part or a link, spelled as it is in the word.
+// A part, a link or an ending, spelled as it is in the word.
 data Segment { kind: choice.Kind, text: Str }
 
 spec fn spelling(segments: [Segment]) -> [u8] { segments.flat_map(segment => segment.text.bytes) }
 
-// The spec's rules for a split: it spells the word, it has only dictionary parts and listed links,
-// and each link has a part on both sides.
-spec fn is_valid(segments: [Segment], lexicon: Lexicon, word: Str) -> Bool {
-  segments.size > 0 and spelling(segments) == word.bytes and every at, segment in segments {
-    lexicon.lists(segment.kind, segment.text)
-      and if segment.kind is :link {
-        0 < at < segments.size - 1
-          and segments[at - 1].kind is :part
-          and segments[at + 1].kind is :part
-      }
+spec fn is_part(segment: Segment) -> Bool { segment.kind is :part }
+spec fn is_change(segment: Segment) -> Bool { segment.kind is :ending }
+
+// Whether the segment at this index may stand where it does.
+spec fn is_in_place(segments: [Segment], at: Int) -> Bool {
+  last = segments.size - 1
+  0 <= at <= last and match segments[at].kind {
+    :part => true
+    :link => 0 < at < last and is_part(segments[at - 1]) and is_part(segments[at + 1])
+    :ending => 0 < at and at == last and is_part(segments[at - 1])
   }
 }
 
-spec fn part_count(segments: [Segment]) -> Int { segments.count(segment => segment.kind is :part) }
+// The spec's rules for a split: it spells the word, and each segment is listed and in its place.
+spec fn is_valid(segments: [Segment], lexicon: Lexicon, word: Str) -> Bool {
+  segments.size > 0 and spelling(segments) == word.bytes and every at, segment in segments {
+    lexicon.lists(segment.kind, segment.text) and is_in_place(segments, at)
+  }
+}
 
-// Whether `chosen` has fewer parts than `other`, or as few and a first part that's no shorter.
+spec fn part_count(segments: [Segment]) -> Int { segments.count(segment => is_part(segment)) }
+spec fn change_count(segments: [Segment]) -> Int { segments.count(segment => is_change(segment)) }
+
+// Whether `chosen` has fewer parts than `other`, or as few and fewer changes, or as few of both and
+// a first part that's no shorter.
 spec fn is_as_good_as(chosen: [Segment], other: [Segment]) -> Bool {
-  chosen.size > 0
-    and other.size > 0
-    and part_count(chosen) <= part_count(other)
-    and if part_count(chosen) == part_count(other) { chosen[0].text.size >= other[0].text.size }
+  if chosen.size == 0 or other.size == 0 { return false }
+  if part_count(chosen) != part_count(other) { return part_count(chosen) < part_count(other) }
+  if change_count(chosen) != change_count(other) {
+    return change_count(chosen) < change_count(other)
+  }
+
+  chosen[0].text.size >= other[0].text.size
 }
 
 spec fn written(segments: [Segment]) -> [u8] {
   segments
-    .map(segment => if segment.kind is :link {
-      "({segment.text})".bytes
-    } else {
-      segment.text.bytes
+    .map(segment => match segment.kind {
+      :part => segment.text.bytes
+      :link => "({segment.text})".bytes
+      :ending => "\{{segment.text}}".bytes
     })
     .join(" + ")
 }
@@ -101,6 +113,7 @@ fn split(lexicon: Lexicon, word: Str) -> List<Segment>? {
     invariant segments.size == at and every i in 0..at { segments[i].is_cut_at(pieces[i], word) }
     invariant spelling(segments) == word.bytes[..if at == 0 { 0 } else { pieces[at - 1].end }]
     invariant part_count(segments) == choice.part_count(pieces[..at])
+    invariant change_count(segments) == choice.change_count(pieces[..at])
 
     segments.push(Segment { kind: piece.kind, text: word[piece.start..piece.end] })
   }
@@ -112,5 +125,6 @@ fn Segment.label(self) -> Text {
   match @kind {
     :part => @text
     :link => "({@text})"
+    :ending => "\{{@text}}"
   }
 }

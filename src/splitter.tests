@@ -29,28 +29,32 @@ type Entries = List<Entry> where it.size <= 8
 type Word = List<(Letter, Bool)> where it.size <= 9  // Each Bool says whether it's a capital.
 
 // A split, as the number of letters in each part and link in turn: a part, a link, a part and so
-// on. A link of 0 letters is none.
+// on. The last part is followed by its ending. A link or an ending of 0 letters is none.
 type Sizes = List<Int>
 
-fn every_split(letters: [Letter], parts: [Entry], links: [Entry]) -> List<Sizes> {
+data Lists { parts: Entries, links: Entries, endings: Entries = [] }
+
+fn every_split(letters: [Letter], lists: Lists) -> List<Sizes> {
   var splits = List<Sizes>()
   for size in 1..=letters.size {
-    if not parts.any(entry => entry == letters[..size]) { continue }
-    if size == letters.size { splits.push([size]) }
+    if not lists.parts.any(entry => entry == letters[..size]) { continue }
+    if size == letters.size or lists.endings.any(entry => entry == letters[size..]) {
+      splits.push([size, letters.size - size])
+    }
+
     for next in size..letters.size {
-      if next > size and not links.any(entry => entry == letters[size..next]) { continue }
-      for rest in every_split(letters[next..], parts, links) {
-        splits.push([size, next - size] + rest)
-      }
+      if next > size and not lists.links.any(entry => entry == letters[size..next]) { continue }
+      for rest in every_split(letters[next..], lists) { splits.push([size, next - size] + rest) }
     }
   }
 
   splits
 }
 
-// The fewest parts come first, and then, from the left, long parts and short links.
+// The fewest parts come first, then the fewest changes, and then, from the left, long parts and
+// short links.
 fn rank(sizes: Sizes) -> List<Int> {
-  var key: List<Int> = [sizes.size]
+  var key: List<Int> = [sizes.size, Int(sizes.last() != some(0))]
   for at, size in sizes {
     key.push(if at % 2 == 0 { -size } else { size })
   }
@@ -64,28 +68,39 @@ fn written(word: [(Letter, Bool)]) -> Text {
     .join("")
 }
 
-fn modeled(word: [(Letter, Bool)], parts: [Entry], links: [Entry]) -> Text {
-  splits = every_split(word.map(((letter, _)) => letter), parts, links)
+fn modeled(word: [(Letter, Bool)], lists: Lists) -> Text {
+  splits = every_split(word.map(((letter, _)) => letter), lists)
   best = splits.min_by(sizes => rank(sizes)) else return "? {written(word)}"
   var labels = List<Text>(), from = 0
   for at, size in best {
     text = written(word[from..from + size])
-    if at % 2 == 0 { labels.push(text) } else if size > 0 { labels.push("({text})") }
+    if at % 2 == 0 {
+      labels.push(text)
+    } else if size > 0 {
+      labels.push(if at == best.size - 1 { "\{{text}}" } else { "({text})" })
+    }
+
     from += size
   }
 
   labels.join(" + ")
 }
 
-fn lexicon_of(parts: [Entry], links: [Entry]) -> Lexicon {
+fn in_small(entry: [Letter]) -> Text { entry.map(letter => letter.small).join("") }
+fn in_capitals(entry: [Letter]) -> Text { entry.map(letter => letter.capital).join("") }
+
+fn lexicon_of(lists: Lists) -> Lexicon {
   Lexicon(
-    parts.map(entry => entry.map(letter => letter.small).join("")),
-    links.map(entry => entry.map(letter => letter.capital).join("")),
+    lists.parts.map(entry => in_small(entry)),
+    lists.links.map(entry => in_capitals(entry)),
+    endings: lists.endings.map(entry => in_capitals(entry)),
   )
 }
 
-test "matches a model that tries every split" (word: Word, parts: Entries, links: Entries) {
-  expect describe(lexicon_of(parts, links), written(word)) == modeled(word, parts, links)
+test "matches a model that tries every split" (word: Word, lists: Lists) {
+  for used in [lists, Lists { parts: lists.parts, links: lists.links }] {
+    expect describe(lexicon_of(used), written(word)) == modeled(word, used)
+  }
 }
 
 // Returns the items whose bits are set in `mask`.
@@ -103,9 +118,10 @@ test "matches the model on every word of six letters, for many small dictionarie
   joiners: List<Entry> = [[:a], [:sharp_s], [:sharp_s, :a]]
   parts = picked(entries, each(0..32))
   links = picked(joiners, each(0..8))
-  lexicon = lexicon_of(parts, links)
+  lists = Lists { parts, links, endings: picked(joiners, each(0, 2, 7)) }
+  lexicon = lexicon_of(lists)
   for bits in 0..64 {
     word = List.filled_by(6, at => (Letter.all[(bits >> at) % 2], at % 3 == 0))
-    expect describe(lexicon, written(word)) == modeled(word, parts, links)
+    expect describe(lexicon, written(word)) == modeled(word, lists)
   }
 }

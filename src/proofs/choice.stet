@@ -7,12 +7,13 @@ spec fn Tails.has_size(self, word_size: Int) -> Bool {
 }
 
 spec fn Tails.entry_after(self, piece: Piece) -> Tail? {
-  entries = if piece.kind is :part { @any_first } else { @part_first }
+  if piece.kind is :ending { return none }
+  entries = if piece.kind.is_part { @any_first } else { @part_first }
   if piece.end < entries.size { entries[piece.end] } else { none }
 }
 
 spec fn Tails.can_finish(self, piece: Piece, word_size: Int) -> Bool {
-  (piece.kind is :part and piece.end == word_size) or @entry_after(piece) is not none
+  (piece.kind.may_be_last and piece.end == word_size) or @entry_after(piece) is not none
 }
 
 spec fn Tails.parts_after(self, piece: Piece) -> Int {
@@ -20,7 +21,15 @@ spec fn Tails.parts_after(self, piece: Piece) -> Int {
 }
 
 spec fn Tails.parts_from(self, piece: Piece) -> Int {
-  @parts_after(piece) + if piece.kind is :part { 1 } else { 0 }
+  @parts_after(piece) + Int(piece.kind.is_part)
+}
+
+spec fn Tails.changes_after(self, piece: Piece) -> Int {
+  if @entry_after(piece) is some(rest) { rest.changes } else { 0 }
+}
+
+spec fn Tails.changes_from(self, piece: Piece) -> Int {
+  @changes_after(piece) + Int(piece.kind.is_change)
 }
 
 // Whether a tail starts with one of `pieces`, and agrees with the entry after that piece.
@@ -30,6 +39,8 @@ spec fn Tails.leads_to_end(self, tail: Tail, word_size: Int, pieces: [Piece]) ->
     and @can_finish(tail.first, word_size)
     and tail.parts == @parts_from(tail.first)
     and tail.parts <= word_size - tail.first.start
+    and tail.changes == @changes_from(tail.first)
+    and tail.changes <= word_size - tail.first.start
 }
 
 spec fn Tails.is_sound(self, word_size: Int, pieces: [Piece]) -> Bool {
@@ -42,36 +53,41 @@ spec fn Tails.is_sound(self, word_size: Int, pieces: [Piece]) -> Bool {
     and every at, entry in @part_first {
       if entry is some(tail) {
         tail.first.start == at
-          and tail.first.kind is :part
+          and tail.first.kind.is_part
           and @leads_to_end(tail, word_size, pieces)
       }
     }
 }
 
-spec fn Tail.is_as_good_as(self, first: Piece, parts: Int) -> Bool {
-  @parts < parts or (@parts == parts and @first.end >= first.end)
+spec fn Tail.costs_at_most(self, parts: Int, changes: Int) -> Bool {
+  @parts < parts or (@parts == parts and @changes <= changes)
 }
 
-// Whether the entries where `first` starts are no worse than a tail with it and `parts` parts.
-spec fn Tails.covers(self, first: Piece, parts: Int) -> Bool {
+spec fn Tail.is_as_good_as(self, first: Piece, parts: Int, changes: Int) -> Bool {
+  @costs_at_most(parts, changes)
+    and if @parts == parts and @changes == changes { @first.end >= first.end }
+}
+
+// Whether the entries where `first` starts are no worse than a tail with it and these counts.
+spec fn Tails.covers(self, first: Piece, parts: Int, changes: Int) -> Bool {
   first.start < @any_first.size
     and first.start < @part_first.size
-    and (@any_first[first.start] is some(best) and best.parts <= parts)
-    and if first.kind is :part {
-      @part_first[first.start] is some(best_part) and best_part.is_as_good_as(first, parts)
+    and (@any_first[first.start] is some(best) and best.costs_at_most(parts, changes))
+    and if first.kind.is_part {
+      @part_first[first.start] is some(best_part) and best_part.is_as_good_as(first, parts, changes)
     }
 }
 
 spec fn Tails.has_tried_all(self, word_size: Int, pieces: [Piece]) -> Bool {
   every piece in pieces {
-    if @can_finish(piece, word_size) { @covers(piece, @parts_from(piece)) }
+    if @can_finish(piece, word_size) { @covers(piece, @parts_from(piece), @changes_from(piece)) }
   }
 }
 
 proof fn no_tail_is_missed(tails: Tails, word_size: Int, found: [Piece], other: [Piece]) {
   require tails.is_sound(word_size, found), tails.has_tried_all(word_size, found)
   require is_tail(other, word_size, found)
-  claim tails.covers(other[0], part_count(other))
+  claim tails.covers(other[0], part_count(other), change_count(other))
   decreases other.size
 
   if other.size > 1 { no_tail_is_missed(tails, word_size, found, other[1..]) }

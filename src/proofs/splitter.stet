@@ -13,7 +13,12 @@ spec fn beats(pieces: [Piece], other: [Segment]) -> Bool {
   pieces.size > 0
     and other.size > 0
     and choice.part_count(pieces) <= part_count(other)
-    and if choice.part_count(pieces) == part_count(other) { pieces[0].end >= other[0].text.size }
+    and if choice.part_count(pieces) == part_count(other) {
+      choice.change_count(pieces) <= change_count(other)
+        and if choice.change_count(pieces) == change_count(other) {
+          pieces[0].end >= other[0].text.size
+        }
+    }
 }
 
 // Where the segment at this index starts in the word.
@@ -59,6 +64,7 @@ proof fn valid_split_was_found(segments: [Segment], lexicon: Lexicon, word: Str,
 
   claim choice.is_split(pieces_of(segments), word.size, found)
   claim choice.part_count(pieces_of(segments)) == part_count(segments)
+  claim choice.change_count(pieces_of(segments)) == change_count(segments)
   claim pieces_of(segments)[0].end == segments[0].text.size
 
   spec pieces = pieces_of(segments)
