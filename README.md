@@ -12,14 +12,15 @@ Build it with `stet release -o out/decompound`. Then:
 
 ## Using it
 
-    decompound --dictionary FILE [--dictionary FILE]... [--links LIST] [--endings LIST] [WORDS]
+    decompound --dictionary FILE [--dictionary FILE]... [--links LIST] [--drop LIST] [--endings LIST] [WORDS]
 
 - `-d`, `--dictionary`: a UTF-8 file with one part on each line. Give it at least once. The entries of all the files make one dictionary, whatever their order.
 - `-l`, `--links`: the letter sequences that may join two parts, with commas between them. It can be repeated. There are none by default.
+- `--drop`: the letters that an entry may lose at its end, listed in the same way. Such a shortened part keeps at least three letters, and never ends the word.
 - `--endings`: the letters that may follow the last part, listed in the same way. A word has one ending at most, and never after a link.
 - `WORDS`: a UTF-8 file with one word on each line. Without it, or with `-`, words are read from standard input and answered as they arrive.
 
-Each line gets one line back. Parts keep the word's own spelling, links are in parentheses, an ending is in braces, and a word that can't be split is printed after `? `. Case is ignored in any alphabet, letter for letter and with no rules for a particular language, so "SS" doesn't match "ß", and Turkish "I" doesn't match "ı". If you need both "Fußball" and "FUSSBALL" split, add "Fuss" beside "Fuß" in the dictionary. A word that's in the dictionary itself comes back whole, as one part.
+Each line gets one line back. Parts keep the word's own spelling, dropped letters follow their part in square brackets, links are in parentheses, an ending is in braces, and a word that can't be split is printed after `? `. Case is ignored in any alphabet, letter for letter and with no rules for a particular language, so "SS" doesn't match "ß", and Turkish "I" doesn't match "ı". If you need both "Fußball" and "FUSSBALL" split, add "Fuss" beside "Fuß" in the dictionary. A word that's in the dictionary itself comes back whole, as one part.
 
 The lines of output aren't escaped, so they can be ambiguous if an entry or a link has a `+` or a parenthesis in it, or an entry begins with `?`. Then "A + B" may be one part or two, "(s)" a part or a link, and "? A" a part or a marked word. Without such entries and links, each line can be read in just one way.
 

@@ -4,6 +4,7 @@ part proofs/choice
 
 pub table Kind | is_part: Bool | is_change: Bool | may_be_last: Bool {
   part         | true          | false           | true
+  shortened    | true          | true            | false
   link         | false         | false           | false
   ending       | false         | true            | true
 }
@@ -25,7 +26,7 @@ pub spec fn is_split(pieces: [Piece], word_size: Int, found: [Piece]) -> Bool {
   is_tail(pieces, word_size, found) and pieces[0].kind.is_part and pieces[0].start == 0
 }
 
-// Whether `pieces` is a chain whose last piece is a part or an ending, and ends the word.
+// Whether `pieces` is a chain whose last piece is a whole part or an ending, and ends the word.
 pub spec fn is_tail(pieces: [Piece], word_size: Int, found: [Piece]) -> Bool {
   is_chain(pieces, found)
     and pieces[pieces.size - 1].kind.may_be_last
@@ -111,7 +112,7 @@ fn Tails.after(self, piece: Piece) -> Tail? {
   proved require piece.end < @any_first.size and piece.end < @part_first.size
 
   match piece.kind {
-    :part => @any_first[piece.end]
+    :part | :shortened => @any_first[piece.end]
     :link => @part_first[piece.end]
     :ending => none
   }

@@ -1,4 +1,5 @@
 fn part_at(start: Size, end: Size) -> Piece { Piece { kind: :part, start, end } }
+fn shortened_at(start: Size, end: Size) -> Piece { Piece { kind: :shortened, start, end } }
 fn link_at(start: Size, end: Size) -> Piece { Piece { kind: :link, start, end } }
 fn ending_at(start: Size, end: Size) -> Piece { Piece { kind: :ending, start, end } }
 
@@ -73,6 +74,34 @@ test "having no ending beats a longer first part" {
   expect_choice(4, [part_at(0, 1), part_at(1, 4)], others: [
     part_at(0, 2),
     part_at(2, 3),
+    ending_at(3, 4),
+  ])
+}
+
+test "a shortened part is followed by a part, a link or an ending" {
+  expect_choice(3, [shortened_at(0, 1), shortened_at(1, 2), part_at(2, 3)], others: [])
+  expect_choice(3, [shortened_at(0, 1), link_at(1, 2), part_at(2, 3)], others: [])
+  expect_choice(2, [shortened_at(0, 1), ending_at(1, 2)], others: [])
+  expect best_split(1, [shortened_at(0, 1)]) is none
+  expect best_split(2, [part_at(0, 1), shortened_at(1, 2)]) is none
+  expect best_split(2, [shortened_at(0, 1), link_at(1, 2)]) is none
+}
+
+test "fewer parts beat fewer changes" {
+  expect_choice(3, [shortened_at(0, 2), ending_at(2, 3)], others: [part_at(0, 1), part_at(1, 3)])
+}
+
+test "fewer changes beat a longer part or a shorter link, anywhere in the word" {
+  expect_choice(3, [part_at(0, 1), link_at(1, 2), part_at(2, 3)], others: [shortened_at(0, 2)])
+  expect_choice(4, [part_at(0, 1), link_at(1, 2), part_at(2, 3), part_at(3, 4)], others: [
+    shortened_at(1, 3),
+  ])
+}
+
+test "of splits with as many changes, the longest first part wins, whole or shortened" {
+  expect_choice(4, [shortened_at(0, 2), part_at(2, 4)], others: [
+    part_at(0, 1),
+    part_at(1, 3),
     ending_at(3, 4),
   ])
 }

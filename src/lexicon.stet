@@ -1,4 +1,5 @@
-// Finds every dictionary part, link and ending that occurs in a word, whatever its case.
+// Finds every part, whole or shortened, and every link and ending that occurs in a word, whatever
+// its case.
 part proofs/lexicon
 
 import unicode
@@ -6,23 +7,34 @@ import unicode/forms
 import ./choice { Kind, Piece }
 import ./search { Needles, Span }
 
+// The fewest characters that a shortened part may keep.
+const min_stem_letters = 3
+
 pub type Lexicon {
   // The entries that the user gave, without the whitespace around them, for claims to refer to.
   pub readonly dictionary: ProofOnly<List<Str>>,
   pub readonly link_list: ProofOnly<List<Str>>,
+  pub readonly drop_list: ProofOnly<List<Str>>,
   pub readonly ending_list: ProofOnly<List<Str>>,
   parts: Needles,
   links: Needles,
   endings: Needles,
+
+  // A stem is the folded text of a shortened part. Each has the letters to show after it.
+  stems: Needles,
+  dropped: Map<Text, Text>,
 }
   claim are_needles_for(@parts.texts, @dictionary) and are_needles_for(@links.texts, @link_list)
   claim are_needles_for(@endings.texts, @ending_list)
+  claim has_stems_of(@dropped, @parts.texts, @drop_list)
+  claim every stem: Text { @stems.texts.has(stem) == @dropped.has(stem) }
 
-// Whether `text` is a part in the dictionary, or a link or an ending on its list, whatever its
+// Whether `text` is a whole or shortened part, or a link or an ending on its list, whatever its
 // case.
 pub spec fn Lexicon.lists(self, kind: Kind, text: [u8]) -> Bool {
   match kind {
     :part => is_listed(text, @dictionary)
+    :shortened => @first_restorer(text) is not none
     :link => is_listed(text, @link_list)
     :ending => is_listed(text, @ending_list)
   }
@@ -30,6 +42,15 @@ pub spec fn Lexicon.lists(self, kind: Kind, text: [u8]) -> Bool {
 
 spec fn is_listed(text: [u8], entries: [Str]) -> Bool {
   text.size > 0 and any entry in entries { unicode.folded(entry) == unicode.folded(text) }
+}
+
+// Whether `text` has at least three letters, and is a dictionary entry without `item` at its end.
+spec fn Lexicon.restores(self, text: [u8], item: Str) -> Bool {
+  text.char_count() >= 3 and item.size > 0 and is_listed(text + item.bytes, @dictionary)
+}
+
+pub spec fn Lexicon.first_restorer(self, text: [u8]) -> Str? {
+  @drop_list.first_where(item => @restores(text, item))
 }
 
 // Whether `piece` covers whole letters of the word, and those are listed as its kind.
@@ -41,27 +62,42 @@ pub spec fn Lexicon.occurs_in(self, word: Str, piece: Piece) -> Bool {
 
 // Whether the byte-for-byte search reports every match. This is only tested, in search.tests.
 pub spec fn Lexicon.search_misses_nothing(self) -> Bool {
-  @parts.misses_nothing() and @links.misses_nothing() and @endings.misses_nothing()
+  @parts.misses_nothing()
+    and @links.misses_nothing()
+    and @endings.misses_nothing()
+    and @stems.misses_nothing()
 }
 
 // Whitespace around an entry is dropped, and blank or repeated entries are ignored.
-pub fn Lexicon.new(parts: [Text], links: [Text], endings: [Text] = []) -> Lexicon {
+pub fn Lexicon.new(
+  parts: [Text],
+  links: [Text],
+  drops: [Text] = [],
+  endings: [Text] = [],
+) -> Lexicon {
   claim if succeeds { result.dictionary == parts.map(part => unicode.trim(part)) }
   claim if succeeds { result.link_list == links.map(link => unicode.trim(link)) }
+  claim if succeeds { result.drop_list == drops.map(item => unicode.trim(item)) }
   claim if succeeds {
     result.ending_list == endings.map(ending => unicode.trim(ending))
   }
 
   dictionary = parts.map(part => unicode.trim(part))
   link_list = links.map(link => unicode.trim(link))
+  drop_list = drops.map(item => unicode.trim(item))
   ending_list = endings.map(ending => unicode.trim(ending))
+  whole_parts = needles_for(dictionary)
+  dropped = shorten(whole_parts.texts, drop_list)
   Lexicon {
     dictionary: proof_only(dictionary),
     link_list: proof_only(link_list),
+    drop_list: proof_only(drop_list),
     ending_list: proof_only(ending_list),
-    parts: needles_for(dictionary),
+    parts: whole_parts,
     links: needles_for(link_list),
     endings: needles_for(ending_list),
+    stems: Needles(dropped.keys()),
+    dropped,
   }
 }
 
@@ -72,6 +108,31 @@ fn needles_for(entries: [Str]) -> Needles {
   var folded = entries.map(entry => unicode.fold_simple(entry))
   folded.retain(entry => not entry.is_empty())
   Needles(folded)
+}
+
+// Returns the stems of the folded `entries`, each with the first of `drops` that restores it.
+fn shorten(entries: [Text], drops: [Str]) -> Map<Text, Text> {
+  claim has_stems_of(result, entries, drops)
+
+  var dropped = Map<Text, Text>()
+  for item in drops {
+    if item.is_empty() { continue }
+    suffix = unicode.fold_simple(item)
+    for entry in entries {
+      stem = entry.strip_suffix(suffix) else continue
+      if stem.char_count() >= min_stem_letters and not dropped.has(stem) { dropped[stem] = item }
+    }
+  }
+
+  dropped
+}
+
+// Returns the letters that a shortened part has dropped, as the user first listed them.
+pub fn Lexicon.dropped_from(self, text: Str) -> Str {
+  proved require @lists(:shortened, text)
+  claim @first_restorer(text) == some(result)
+
+  @dropped[unicode.fold_simple(text)]
 }
 
 // Returns every occurrence once, including those that overlap. The offsets are those of `word`
@@ -86,6 +147,7 @@ pub fn Lexicon.find_in(self, word: Str) -> List<Piece> {
 
   folded = fold(word)
   parts = folded.find_all(@parts, :part, proof_only(word))
+  shortened = folded.find_all(@stems, :shortened, proof_only(word))
   links = folded.find_all(@links, :link, proof_only(word))
   endings = folded.find_all(@endings, :ending, proof_only(word))
 
@@ -94,6 +156,7 @@ pub fn Lexicon.find_in(self, word: Str) -> List<Piece> {
     if @occurs_in(word, piece) {
       match piece.kind {
         :part => folds_to_needle(word, piece, @parts)
+        :shortened => folds_to_needle(word, piece, @stems)
         :link => folds_to_needle(word, piece, @links)
         :ending => folds_to_needle(word, piece, @endings)
       }
@@ -102,7 +165,7 @@ pub fn Lexicon.find_in(self, word: Str) -> List<Piece> {
     folded_is_text(word.bytes[piece.start..piece.end])
   }
 
-  parts + links + endings
+  parts + shortened + links + endings
 }
 
 // A word with its case folded. That can change a letter's size in bytes, as from "ẞ" to "ß", so

@@ -63,6 +63,18 @@ test "blank entries, and whitespace around an entry, are ignored" {
   expect Lexicon([], []).find_in("rat").is_empty()
 }
 
+test "a shortened part keeps three characters, whatever their size" {
+  lexicon = Lexicon(["öle", "füße", "𐐨e", "ou\u{308}e", "a be"], [], drops: ["e"])
+  expect found_texts(lexicon, "Öl FÜẞ 𐐀 ou\u{308} a b", :shortened) == ["FÜẞ", "ou\u{308}", "a b"]
+}
+
+test "dropped letters are the first item that restores an entry, in its first spelling" {
+  entries: List<Text> = ["Miete", "mieten", "Maß", "Gruß", "Gruße"]
+  expect Lexicon(entries, [], drops: ["n", " En ", "e", "en"]).dropped_from("MIET") == "En"
+  expect Lexicon(entries, [], drops: ["", "E", "en", "e"]).dropped_from("Miet") == "E"
+  expect Lexicon(entries, [], drops: ["ẞ", "ße"]).dropped_from("Gru") == "ẞ"
+}
+
 // A few letters, so that entries often overlap. Those of one `family` differ only in case.
 table Letter | text: Str  | family: Int {
   small_k    | "k"        | 0

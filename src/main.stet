@@ -1,4 +1,5 @@
-// decompound --dictionary FILE [--dictionary FILE]... [--links LIST] [--endings LIST] [WORDS]
+// decompound --dictionary FILE [--dictionary FILE]... [--links LIST] [--drop LIST]
+//   [--endings LIST] [WORDS]
 //
 // Reads the dictionaries, and then answers each line of words as it arrives.
 must be proved
@@ -17,6 +18,7 @@ import ./splitter
 data Options {
   dictionaries: List<cli.File>,  // the parts, one on each line (required)
   links: List<Text>,             // letters that may join two parts, with commas between, as in s,en
+  drops: List<Text>,             // letters that a part may lose at its end, as in e,en
   endings: List<Text>,           // letters that may follow the last part, as in n,en,er
   words: cli.FileOrDash?,        // the words, one on each line (default: standard input)
 } where dictionaries.size > 0, "--dictionary is needed"
@@ -24,6 +26,7 @@ data Options {
 Options is cli.Cli {
   dictionaries as "-d --dictionary FILE",
   links as "-l --links LIST",
+  drops as "--drop LIST",
   endings as "--endings LIST",
   words as "WORDS"
 }
@@ -160,8 +163,9 @@ fn run(options: Options) -> u8 {
 
   var input = io.reader_or_stdin(options.words?.path())
   links = parse_list("--links", options.links)
+  drops = parse_list("--drop", options.drops)
   endings = parse_list("--endings", options.endings)
-  lexicon = Lexicon(read_dictionaries(options.dictionaries), links, endings)
+  lexicon = Lexicon(read_dictionaries(options.dictionaries), links, drops, endings)
   var is_all_text = true
   io.with_stdout(print => { is_all_text = split_lines(lexicon, edit input, print) })
   if is_all_text { 0 } else { 1 }

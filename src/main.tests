@@ -15,6 +15,13 @@ fn refusing(message: Str) -> CommandResult {
   CommandResult { exit_code: 2, stderr: "decompound: {message}\n" }
 }
 
+// Passes all the words in one run, and expects each one's answer.
+fn expect_answers(command: Str, answers: [(Str, Str)]) {
+  input = answers.map(((word, _)) => "{word}\n").join("")
+  expect run_command(command, input)
+    == printing(answers.map(((_, answer)) => "{answer}\n").join(""))
+}
+
 test "words come from a file or from standard input" with scenarios {
   with_tool(() => {
     expect run_command("-d parts words") == printing("Stadt + rat\n? Stadtpark\n")
@@ -48,6 +55,104 @@ test "an ending may follow the last part, and is printed in braces" with scenari
       )
     expect run_command(command, input: "en\n\nHaustürens\nHaustürsen\nTürenhaus\n")
       == printing("? en\n\n? Haustürens\n? Haustürsen\n? Türenhaus\n")
+  })
+}
+
+test "a part may drop letters, which are printed in brackets, unless it ends the word"
+    with scenarios {
+  with_tool(() => {
+    write_file("parts.txt", "Schule\nHof\nHilfe\nMittel\nschreiben\nTisch\nGrund\nSprache\nKind\n")
+    expect_answers("-d parts.txt -l s --drop e,en", [
+      ("Schulhof", "Schul[e] + hof"),
+      ("Hilfsmittel", "Hilf[e] + (s) + mittel"),
+      ("Schreibtisch", "Schreib[en] + tisch"),
+      ("Sprachschulkind", "Sprach[e] + schul[e] + kind"),
+      ("SCHULHOF", "SCHUL[e] + HOF"),
+      ("Sprachschule", "Sprach[e] + schule"),
+      ("Schul", "? Schul"),
+      ("Grundschul", "? Grundschul"),
+      ("Hilfs", "? Hilfs"),
+    ])
+  })
+}
+
+test "a shortened part may have an ending" with scenarios {
+  with_tool(() => {
+    write_file("parts.txt", "Bau\nFirma\nKunst\nMuseum\nSchule\nKind\nskola\nhus\n")
+    expect_answers("-d parts.txt --drop e,a,um --endings n,en,er,or", [
+      ("Baufirmen", "Bau + firm[a] + \{en}"),
+      ("Kunstmuseen", "Kunst + muse[um] + \{en}"),
+      ("Schulkinder", "Schul[e] + kind + \{er}"),
+      ("Schulen", "Schule + \{n}"),
+      ("skolor", "skol[a] + \{or}"),
+      ("skolhus", "skol[a] + hus"),
+      ("Baufirm", "? Baufirm"),
+    ])
+  })
+}
+
+test "the fewest parts win, and then the fewest changes" with scenarios {
+  with_tool(() => {
+    write_file(
+      "parts.txt",
+      "Tag\ntagen\nBuch\nReis\nReise\nFeld\nLand\nlanden\nHaupt\nStadt\nGrund\nschul\nGrundschule\nKind\n",
+    )
+    expect_answers("-d parts.txt -l e,es,s --drop e,n", [
+      ("Tagebuch", "Tag + (e) + buch"),
+      ("Reisfeld", "Reis + feld"),
+      ("Landeshauptstadt", "Land + (es) + haupt + stadt"),
+      ("Grundschulkind", "Grundschul[e] + kind"),
+      ("Schulkind", "Schul + kind"),
+    ])
+  })
+}
+
+test "dropped letters are shown as they were first listed" with scenarios {
+  with_tool(() => {
+    write_file("nouns.txt", "Miete\nVertrag\nSCHULE\nStube\nTube\n")
+    write_file("verbs.txt", "mieten\nwachen\nwachsen\n")
+    expect_answers("-d nouns.txt -d verbs.txt --drop ' EN,,e' --drop en", [
+      ("Mietvertrag", "Miet[EN] + vertrag"),
+      ("Schulvertrag", "Schul[e] + vertrag"),
+      ("Wachstube", "Wachs[EN] + tube"),
+    ])
+  })
+}
+
+test "a shortened part keeps three characters, and drops just one item" with scenarios {
+  with_tool(() => {
+    write_file("parts.txt", "Ehe\nRing\nErde\nBeere\nüben\nPlatz\nλόγος\nτεχνία\ngehenen\n")
+    expect_answers("-d parts.txt -l ο --drop e,en,n,ος", [
+      ("Erdbeere", "Erd[e] + beere"),
+      ("Ehring", "? Ehring"),
+      ("Übplatz", "? Übplatz"),
+      ("Übeplatz", "Übe[n] + platz"),
+      ("Gehring", "? Gehring"),
+      ("ΛΌΓΟΤΕΧΝΊΑ", "ΛΌΓ[ος] + (Ο) + ΤΕΧΝΊΑ"),
+    ])
+  })
+}
+
+test "changes are counted over the whole word, before the first part's length" with scenarios {
+  with_tool(() => {
+    write_file("parts.txt", "abc\nabcd\ndxyz\nxyze\nuvw\nHaus\nTür\nTüre\n")
+    expect_answers("-d parts.txt -l s --drop e --endings n,en", [
+      ("abcdxyzuvw", "abc + dxyz + uvw"),
+      ("abcdxyzn", "abc + dxyz + \{n}"),
+      ("Haustüren", "Haus + türe + \{n}"),
+      ("abcsxyzuvw", "abc + (s) + xyz[e] + uvw"),
+    ])
+  })
+}
+
+test "blank lists change nothing" with scenarios {
+  with_tool(() => {
+    write_file("parts.txt", "Schule\nHof\nHaus\nTür\nStadt\nRat\nWahl\n")
+    expect_answers("-d parts.txt -l s --drop , --endings ' '", [
+      ("Schulhof", "? Schulhof"),
+      ("Haustüren", "? Haustüren"),
+      ("Stadtratswahl", "Stadt + rat + (s) + wahl"),
+    ])
   })
 }
 
@@ -363,6 +468,21 @@ test "an ending is read as it was typed, or is refused if it isn't UTF-8" (endin
   with_tool(() => {
     command = shlex.join(["-d", "parts", "--endings", system.decode_file_name(typed)])
     expect run_command(command, input: concat(["Rat", typed])) == expected
+  })
+}
+
+test "dropped letters are read as they were typed, or are refused if they aren't UTF-8" (item: Link)
+    with scenarios {
+  typed = item.flat_map(stretch => stretch.typed)
+  expected = match typed.utf8() {
+    some(text) => printing("Bau[{text}] + rat\n")
+    none => refusing("--drop isn't UTF-8")
+  }
+
+  with_tool(() => {
+    write_file("more", concat(["Bau", typed]))
+    command = shlex.join(["-d", "parts", "-d", "more", "--drop", system.decode_file_name(typed)])
+    expect run_command(command, input: "Baurat") == expected
   })
 }
 

@@ -12,14 +12,15 @@ data Segment { kind: choice.Kind, text: Str }
 
 spec fn spelling(segments: [Segment]) -> [u8] { segments.flat_map(segment => segment.text.bytes) }
 
-spec fn is_part(segment: Segment) -> Bool { segment.kind is :part }
-spec fn is_change(segment: Segment) -> Bool { segment.kind is :ending }
+spec fn is_part(segment: Segment) -> Bool { segment.kind is :part | :shortened }
+spec fn is_change(segment: Segment) -> Bool { segment.kind is :shortened | :ending }
 
 // Whether the segment at this index may stand where it does.
 spec fn is_in_place(segments: [Segment], at: Int) -> Bool {
   last = segments.size - 1
   0 <= at <= last and match segments[at].kind {
     :part => true
+    :shortened => at < last
     :link => 0 < at < last and is_part(segments[at - 1]) and is_part(segments[at + 1])
     :ending => 0 < at and at == last and is_part(segments[at - 1])
   }
@@ -47,10 +48,11 @@ spec fn is_as_good_as(chosen: [Segment], other: [Segment]) -> Bool {
   chosen[0].text.size >= other[0].text.size
 }
 
-spec fn written(segments: [Segment]) -> [u8] {
+spec fn written(segments: [Segment], lexicon: Lexicon) -> [u8] {
   segments
     .map(segment => match segment.kind {
       :part => segment.text.bytes
+      :shortened => "{segment.text}[{lexicon.first_restorer(segment.text) else ""}]".bytes
       :link => "({segment.text})".bytes
       :ending => "\{{segment.text}}".bytes
     })
@@ -60,11 +62,13 @@ spec fn written(segments: [Segment]) -> [u8] {
 // Whether `answer` shows a valid split that no other beats.
 pub spec fn shows_best_split(answer: [u8], lexicon: Lexicon, word: Str) -> Bool {
   any chosen: List<Segment> {
-    is_valid(chosen, lexicon, word) and answer == written(chosen) and every other: List<Segment> {
-      if lexicon.search_misses_nothing() and is_valid(other, lexicon, word) {
-        is_as_good_as(chosen, other)
+    is_valid(chosen, lexicon, word)
+      and answer == written(chosen, lexicon)
+      and every other: List<Segment> {
+        if lexicon.search_misses_nothing() and is_valid(other, lexicon, word) {
+          is_as_good_as(chosen, other)
+        }
       }
-    }
   }
 }
 
@@ -84,7 +88,7 @@ pub fn describe(lexicon: Lexicon, word: Str) -> Text {
   claim if not word.has('\n') { not result.has('\n') }
 
   segments = split(lexicon, word) else return "{marker}{word}"
-  segments.map(segment => segment.label()).join(" + ")
+  segments.map(segment => segment.label(lexicon)).join(" + ")
 }
 
 fn split(lexicon: Lexicon, word: Str) -> List<Segment>? {
@@ -121,9 +125,12 @@ fn split(lexicon: Lexicon, word: Str) -> List<Segment>? {
   segments
 }
 
-fn Segment.label(self) -> Text {
+fn Segment.label(self, lexicon: Lexicon) -> Text {
+  proved require lexicon.lists(@kind, @text)
+
   match @kind {
     :part => @text
+    :shortened => "{@text}[{lexicon.dropped_from(@text)}]"
     :link => "({@text})"
     :ending => "\{{@text}}"
   }

@@ -1,3 +1,5 @@
+import random
+
 fn german(word: Str) -> Text {
   parts: List<Text> = ["Stadt", "Rat", "Wahl", "wach", "Wachs", "Stube", "Tube", "Sonne", "Öl"]
   describe(Lexicon(parts, ["s", "n", "en"]), word)
@@ -28,37 +30,59 @@ type Entry = List<Letter> where 1 <= it.size <= 3
 type Entries = List<Entry> where it.size <= 8
 type Word = List<(Letter, Bool)> where it.size <= 9  // Each Bool says whether it's a capital.
 
-// A split, as the number of letters in each part and link in turn: a part, a link, a part and so
-// on. The last part is followed by its ending. A link or an ending of 0 letters is none.
-type Sizes = List<Int>
+// Only those of four or more can be shortened.
+type LongEntry = List<Letter> where 1 <= it.size <= 6
+type LongEntries = List<LongEntry> where it.size <= 8
 
-data Lists { parts: Entries, links: Entries, endings: Entries = [] }
+data Lists {
+  parts: List<List<Letter>>,
+  links: List<List<Letter>>,
+  drops: List<List<Letter>> = [],
+  endings: List<List<Letter>> = [],
+}
 
-fn every_split(letters: [Letter], lists: Lists) -> List<Sizes> {
-  var splits = List<Sizes>()
+// One part of a split: how many letters it has in the word, which item of `drops` it has lost, and
+// how many letters the link after it has, or the ending if it's the last part.
+data Step { size: Int, dropped: Int?, gap: Int }
+
+// Returns each way that `letters` are a part: whole, or without an item of `drops`.
+fn every_reading(letters: [Letter], lists: Lists) -> List<Int?> {
+  var readings = List<Int?>()
+  if lists.parts.any(entry => entry == letters) { readings.push(none) }
+  for at, item in lists.drops {
+    if letters.size >= 3 and lists.parts.any(entry => entry == letters + item) { readings.push(at) }
+  }
+
+  readings
+}
+
+fn every_split(letters: [Letter], lists: Lists) -> List<List<Step>> {
+  var splits = List<List<Step>>()
   for size in 1..=letters.size {
-    if not lists.parts.any(entry => entry == letters[..size]) { continue }
-    if size == letters.size or lists.endings.any(entry => entry == letters[size..]) {
-      splits.push([size, letters.size - size])
-    }
+    for dropped in every_reading(letters[..size], lists) {
+      if (size == letters.size and dropped is none)
+          or lists.endings.any(entry => entry == letters[size..]) {
+        splits.push([Step { size, dropped, gap: letters.size - size }])
+      }
 
-    for next in size..letters.size {
-      if next > size and not lists.links.any(entry => entry == letters[size..next]) { continue }
-      for rest in every_split(letters[next..], lists) { splits.push([size, next - size] + rest) }
+      for next in size..letters.size {
+        if next > size and not lists.links.any(entry => entry == letters[size..next]) { continue }
+        for rest in every_split(letters[next..], lists) {
+          splits.push([Step { size, dropped, gap: next - size }] + rest)
+        }
+      }
     }
   }
 
   splits
 }
 
-// The fewest parts come first, then the fewest changes, and then, from the left, long parts and
-// short links.
-fn rank(sizes: Sizes) -> List<Int> {
-  var key: List<Int> = [sizes.size, Int(sizes.last() != some(0))]
-  for at, size in sizes {
-    key.push(if at % 2 == 0 { -size } else { size })
-  }
-
+// The fewest parts come first, then the fewest changes, and then, from the left, long parts, short
+// links and the dropped letters that were listed first.
+fn rank(steps: [Step]) -> List<Int> {
+  changes = steps.count(step => step.dropped is not none) + Int(steps[steps.size - 1].gap > 0)
+  var key: List<Int> = [steps.size, changes]
+  for step in steps { key.extend([-step.size, step.gap, step.dropped else -1]) }
   key
 }
 
@@ -70,17 +94,22 @@ fn written(word: [(Letter, Bool)]) -> Text {
 
 fn modeled(word: [(Letter, Bool)], lists: Lists) -> Text {
   splits = every_split(word.map(((letter, _)) => letter), lists)
-  best = splits.min_by(sizes => rank(sizes)) else return "? {written(word)}"
+  best = splits.min_by(steps => rank(steps)) else return "? {written(word)}"
   var labels = List<Text>(), from = 0
-  for at, size in best {
-    text = written(word[from..from + size])
-    if at % 2 == 0 {
-      labels.push(text)
-    } else if size > 0 {
-      labels.push(if at == best.size - 1 { "\{{text}}" } else { "({text})" })
+  for at, step in best {
+    part_text = written(word[from..from + step.size])
+    labels.push(match step.dropped {
+      some(item) => "{part_text}[{in_capitals(lists.drops[item])}]"
+      none => part_text
+    })
+
+    from += step.size
+    gap = written(word[from..from + step.gap])
+    if step.gap > 0 {
+      labels.push(if at == best.size - 1 { "\{{gap}}" } else { "({gap})" })
     }
 
-    from += size
+    from += step.gap
   }
 
   labels.join(" + ")
@@ -93,19 +122,38 @@ fn lexicon_of(lists: Lists) -> Lexicon {
   Lexicon(
     lists.parts.map(entry => in_small(entry)),
     lists.links.map(entry => in_capitals(entry)),
-    endings: lists.endings.map(entry => in_capitals(entry)),
+    lists.drops.map(entry => in_capitals(entry)),
+    lists.endings.map(entry => in_capitals(entry)),
   )
 }
 
-test "matches a model that tries every split" (word: Word, lists: Lists) {
-  for used in [lists, Lists { parts: lists.parts, links: lists.links }] {
-    expect describe(lexicon_of(used), written(word)) == modeled(word, used)
+fn unbounded(entries: [Entry]) -> List<List<Letter>> { entries.map(entry => copy entry[..]) }
+
+test "matches a model that tries every split" (word: Word, parts: Entries, links: Entries) {
+  lists = Lists { parts: unbounded(parts), links: unbounded(links) }
+  expect describe(lexicon_of(lists), written(word)) == modeled(word, lists)
+}
+
+test "matches the model with dropped letters and endings" (
+  word: Word,
+  parts: LongEntries,
+  links: Entries,
+  drops: Entries,
+  endings: Entries,
+) {
+  lists = Lists {
+    parts: parts.map(entry => copy entry[..]),
+    links: unbounded(links),
+    drops: unbounded(drops),
+    endings: unbounded(endings),
   }
+
+  expect describe(lexicon_of(lists), written(word)) == modeled(word, lists)
 }
 
 // Returns the items whose bits are set in `mask`.
-fn picked(entries: [Entry], mask: Int) -> List<Entry> {
-  var chosen = List<Entry>()
+fn picked(entries: [Entry], mask: Int) -> List<List<Letter>> {
+  var chosen = List<List<Letter>>()
   for at, entry in entries {
     if (mask >> at) % 2 == 1 { chosen.push(entry) }
   }
@@ -124,4 +172,49 @@ test "matches the model on every word of six letters, for many small dictionarie
     word = List.filled_by(6, at => (Letter.all[(bits >> at) % 2], at % 3 == 0))
     expect describe(lexicon, written(word)) == modeled(word, lists)
   }
+}
+
+fn random_entries(
+  edit rng: random.Rng,
+  count: Int,
+  shortest: Int,
+  longest: Int,
+) -> List<List<Letter>> {
+  List.filled_by(
+    count,
+    _ => List.filled_by(
+      shortest + rng.below(longest - shortest + 1),
+      _ => Letter.all[rng.below(2)],
+    ),
+  )
+}
+
+fn count_of_parts(answer: Str) -> Int {
+  answer.count(" + ") + 1 - answer.count("(") - answer.count("\{")
+}
+
+// Drawn words are too short to have several shortened parts, and few of them split at all.
+test "matches the model on long words, and the new lists only change an answer to save parts" {
+  var rng = random.new(1), answers = List<Text>()
+  for _ in 0..200 {
+    parts = random_entries(edit rng, 8, 2, 6)
+    links = random_entries(edit rng, 1, 1, 2)
+    drops = random_entries(edit rng, 3, 1, 2)
+    lists = Lists { parts, links, drops, endings: random_entries(edit rng, 2, 1, 2) }
+    (lexicon, plain) = (lexicon_of(lists), lexicon_of(Lists { parts, links }))
+    for letters in random_entries(edit rng, 25, 4, 14) {
+      word = letters.map(letter => (letter, rng.below(2) == 0))
+      (answer, before) = (describe(lexicon, written(word)), describe(plain, written(word)))
+      expect answer == modeled(word, lists)
+      expect answer == before
+        or before.starts_with(marker)
+        or count_of_parts(answer) < count_of_parts(before)
+      answers.push(answer)
+    }
+  }
+
+  // The words reach each way that changes combine.
+  expect answers.count(answer => answer.count("[") >= 2) >= 50
+  expect answers.count(answer => answer.contains("] + (")) >= 50
+  expect answers.count(answer => answer.contains("] + \{")) >= 50
 }

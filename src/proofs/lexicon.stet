@@ -52,6 +52,23 @@ spec fn are_needles_for(texts: [Text], entries: [Str]) -> Bool {
     }
 }
 
+// The same as `Lexicon.restores`, for a text and entries that have been folded.
+spec fn is_stem_of(stem: [u8], item: Str, entries: [Text]) -> Bool {
+  stem.char_count() >= 3
+    and item.size > 0
+    and any entry in entries { entry.bytes == stem + unicode.folded(item) }
+}
+
+// Whether `dropped` has just the stems of `entries`, each with the first item that restores it.
+spec fn has_stems_of(dropped: Map<Text, Text>, entries: [Text], drops: [Str]) -> Bool {
+  every stem: Text {
+    match drops.first_where(item => is_stem_of(stem, item, entries)) {
+      some(item) => dropped.get(stem) is some(shown) and shown == item
+      none => not dropped.has(stem)
+    }
+  }
+}
+
 // Whether `piece` covers whole letters of the word, and those fold to one of the needles.
 spec fn folds_to_needle(word: Str, piece: Piece, needles: Needles) -> Bool {
   word.is_boundary(piece.start) and word.is_boundary(piece.end) and any needle in needles.texts {
