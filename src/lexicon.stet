@@ -146,10 +146,11 @@ pub fn Lexicon.find_in(self, word: Str) -> List<Piece> {
   }
 
   folded = fold(word)
-  parts = folded.find_all(@parts, :part, proof_only(word))
-  shortened = folded.find_all(@stems, :shortened, proof_only(word))
-  links = folded.find_all(@links, :link, proof_only(word))
-  endings = folded.find_all(@endings, :ending, proof_only(word))
+  var found = List<Piece>()
+  folded.add_matches(edit found, @parts, :part, proof_only(word))
+  folded.add_matches(edit found, @stems, :shortened, proof_only(word))
+  folded.add_matches(edit found, @links, :link, proof_only(word))
+  folded.add_matches(edit found, @endings, :ending, proof_only(word))
 
   // Only blank entries have no needle, and a piece never folds to a blank text.
   prove every piece: Piece {
@@ -165,7 +166,7 @@ pub fn Lexicon.find_in(self, word: Str) -> List<Piece> {
     folded_is_text(word.bytes[piece.start..piece.end])
   }
 
-  parts + shortened + links + endings
+  found
 }
 
 // A word with its case folded. That can change a letter's size in bytes, as from "ẞ" to "ß", so
@@ -194,21 +195,36 @@ fn fold(word: Str) -> FoldedWord {
 }
 
 // Entries are valid UTF-8, so no match starts or ends inside a letter.
-fn FoldedWord.find_all(self, needles: Needles, kind: Kind, word: ProofOnly<Str>) -> List<Piece> {
+fn FoldedWord.add_matches(
+  self,
+  edit found: List<Piece>,
+  needles: Needles,
+  kind: Kind,
+  word: ProofOnly<Str>,
+) {
   proved require @is_folding_of(word)
-  claim every piece in result { piece.kind == kind and folds_to_needle(word, piece, needles) }
+  claim every piece in old found { found.has(piece) }
+  claim every piece in found {
+    (old found).has(piece) or (piece.kind == kind and folds_to_needle(word, piece, needles))
+  }
+
   claim every piece: Piece {
     if needles.misses_nothing() and piece.kind == kind and folds_to_needle(word, piece, needles) {
-      result.has(piece)
+      found.has(piece)
     }
   } by {
     stretch_is_a_match(self, word, needles, piece)
   }
+
+  // A list that isn't used shouldn't cost each word a search.
+  if needles.texts.is_empty() { return }
 
   spans = needles.find_in(@text)
   prove every span in spans { @is_match_in(word, span, needles, kind) } by {
     match_is_in_word(self, word, span, needles, kind)
   }
 
-  spans.map(span => Piece { kind, start: @origins[span.start], end: @origins[span.end] })
+  for span in spans {
+    found.push(Piece { kind, start: @origins[span.start], end: @origins[span.end] })
+  }
 }
