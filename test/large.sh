@@ -24,6 +24,23 @@ BEGIN {
 "$PROGRAM" -d parts -l s words > out
 cmp expected out
 
+# The same parts, of which three in four now have letters to drop, and a million words with endings.
+# No part had those letters either, so each word still has just one split.
+awk '
+BEGIN { split("x,xy,z,", drops, ","); split("v,vw,w", endings, ",") }
+{ stem[NR] = $0; drop[NR] = drops[NR % 4 + 1]; print stem[NR] drop[NR] > "longer" }
+END {
+  for (n = 0; n < 1000000; n++) {
+    a = n % NR + 1; b = n * 7 % (NR - 1) + 1; ending = endings[n % 3 + 1]
+    print stem[a] "s" stem[b] drop[b] ending > "words"
+    shown = drop[a] == "" ? "" : "[" drop[a] "]"
+    print stem[a] shown " + (s) + " stem[b] drop[b] " + {" ending "}" > "expected"
+  }
+}' parts
+timeout 60 "$PROGRAM" -d longer -l s --drop x,xy,z,zz,yx --endings v,vw,w,ww,wv words > out \
+  || { echo "dropped letters and endings: exit code $?"; exit 1; }
+cmp expected out
+
 # Words of a million letters, with more splits than could ever be tried one by one. The second
 # only turns out to have none at its last letter.
 printf 'a\naa\naaa\naaaa\n' > parts
@@ -34,6 +51,11 @@ awk 'BEGIN {
 { cat word; echo; cat word; echo b; } > words
 { cat split; printf 'aaaa\n? '; cat word; echo b; } > expected
 "$PROGRAM" -d parts words > out
+cmp expected out
+
+# Here every stretch could also be a shortened part, and the second word has an ending.
+{ cat split; echo aaaa; cat split; echo 'aaaa + {b}'; } > expected
+"$PROGRAM" -d parts --drop a --endings a,b words > out
 cmp expected out
 
 # A dictionary that's cut from running text has its common words many times over, which mustn't slow
