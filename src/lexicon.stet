@@ -28,6 +28,10 @@ pub type Lexicon {
   claim are_needles_for(@endings.texts, @ending_list)
   claim has_stems_of(@dropped, @parts.texts, @drop_list)
   claim every stem: Text { @stems.texts.has(stem) == @dropped.has(stem) }
+  claim adds_no_line_feed(@dropped, @parts.texts)
+  claim if has_no_line_feed(@dictionary) {
+    every text in @parts.texts { not text.has('\n') }
+  }
 
 // Whether `text` is a whole or shortened part, or a link or an ending on its list, whatever its
 // case.
@@ -58,6 +62,11 @@ pub spec fn Lexicon.occurs_in(self, word: Str, piece: Piece) -> Bool {
   word.is_boundary(piece.start)
     and word.is_boundary(piece.end)
     and @lists(piece.kind, word.bytes[piece.start..piece.end])
+}
+
+// An entry that comes from a line of a file has no line feed.
+pub spec fn has_no_line_feed(entries: [Str]) -> Bool {
+  every entry in entries { not entry.has('\n') }
 }
 
 // Whether the byte-for-byte search reports every match. This is only tested, in search.tests.
@@ -104,6 +113,9 @@ pub fn Lexicon.new(
 // multi_search's own `ignore_case` only knows ASCII, so both entries and words are folded here.
 fn needles_for(entries: [Str]) -> Needles {
   claim if succeeds { are_needles_for(result.texts, entries) }
+  claim if succeeds and has_no_line_feed(entries) {
+    every text in result.texts { not text.has('\n') }
+  }
 
   var folded = entries.map(entry => unicode.fold_simple(entry))
   folded.retain(entry => not entry.is_empty())
@@ -113,12 +125,19 @@ fn needles_for(entries: [Str]) -> Needles {
 // Returns the stems of the folded `entries`, each with the first of `drops` that restores it.
 fn shorten(entries: [Text], drops: [Str]) -> Map<Text, Text> {
   claim has_stems_of(result, entries, drops)
+  claim adds_no_line_feed(result, entries)
 
   var dropped = Map<Text, Text>()
-  for item in drops {
+  for at, item in drops {
+    invariant has_stems_of(dropped, entries, drops[..at]) and adds_no_line_feed(dropped, entries)
+
     if item.is_empty() { continue }
     suffix = unicode.fold_simple(item)
-    for entry in entries {
+    spec before = dropped
+    for done, entry in entries {
+      invariant has_added_stems(dropped, before, item, entries[..done])
+      invariant adds_no_line_feed(dropped, entries)
+
       stem = entry.strip_suffix(suffix) else continue
       if stem.char_count() >= min_stem_letters and not dropped.has(stem) { dropped[stem] = item }
     }
@@ -131,7 +150,9 @@ fn shorten(entries: [Text], drops: [Str]) -> Map<Text, Text> {
 pub fn Lexicon.dropped_from(self, text: Str) -> Str {
   proved require @lists(:shortened, text)
   claim @first_restorer(text) == some(result)
+  claim if has_no_line_feed(@dictionary) { not result.has('\n') }
 
+  proof shortened_is_stem(self, text)
   @dropped[unicode.fold_simple(text)]
 }
 
@@ -152,18 +173,8 @@ pub fn Lexicon.find_in(self, word: Str) -> List<Piece> {
   folded.add_matches(edit found, @links, :link, proof_only(word))
   folded.add_matches(edit found, @endings, :ending, proof_only(word))
 
-  // Only blank entries have no needle, and a piece never folds to a blank text.
-  prove every piece: Piece {
-    if @occurs_in(word, piece) {
-      match piece.kind {
-        :part => folds_to_needle(word, piece, @parts)
-        :shortened => folds_to_needle(word, piece, @stems)
-        :link => folds_to_needle(word, piece, @links)
-        :ending => folds_to_needle(word, piece, @endings)
-      }
-    }
-  } by {
-    folded_is_text(word.bytes[piece.start..piece.end])
+  prove every piece: Piece { @occurs_in(word, piece) == @has_needle_for(word, piece) } by {
+    occurs_as_needle(self, word, piece)
   }
 
   found

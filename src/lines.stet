@@ -50,6 +50,7 @@ pub spec fn lists_entry(line: [u8], entry: Str) -> Bool {
 // line endings and a mark two files that were joined, and each would silently lose entries.
 pub fn entry(line: [u8]) -> Str {
   claim if succeeds { lists_entry(line, result) }
+  claim if succeeds and not line.has('\n') { not result.has('\n') }
   claim if fails {
     every other: Text { not lists_entry(line, other) }
   }

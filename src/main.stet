@@ -9,7 +9,7 @@ import cli
 import io
 import system
 import unicode
-import ./lexicon { Lexicon }
+import ./lexicon { Lexicon, has_no_line_feed }
 import ./lines
 import ./search
 import ./splitter
@@ -53,6 +53,11 @@ fn read_dictionary(path: Path) -> List<Text> {
     }
   }
 
+  // No entry has a line feed, which dropped letters could otherwise bring into an answer.
+  claim if succeeds {
+    every entry in result { not entry.has('\n') }
+  }
+
   // It gives up just on a failed read or a damaged line, and has no other way to use up the file.
   claim fails == (io.reader failed _ or io.Reader.read_line failed _ or lines.entry failed _)
   claim before lines.entry(judged) {
@@ -64,6 +69,8 @@ fn read_dictionary(path: Path) -> List<Text> {
 
   var input = io.reader(path), entries = List<Text>()
   while input.read_line() is some(line) {
+    invariant every entry in entries { not entry.has('\n') }
+
     entry = lines.entry(line) catch damage {
       fail DamagedDictionary { file: path.display(), line_number: entries.size + 1, damage }
     }
@@ -78,6 +85,10 @@ fn read_dictionaries(files: [cli.File]) -> List<Text> {
   // Unless it fails, each file is read in turn, and the result has just the entries of them all.
   claim before read_dictionary(path) {
     files.get(read_dictionary.calls.size) is some(file) and identical(path, file.path())
+  }
+
+  claim if succeeds {
+    every entry in result { not entry.has('\n') }
   }
 
   claim fails == (read_dictionary failed _)
@@ -120,6 +131,7 @@ fn print_line(answer: [u8], print: fn([u8]) fails io.Error) {
 
 // Prints one line for each line of the input, and returns whether all of them were UTF-8.
 fn split_lines(lexicon: Lexicon, edit input: io.Reader, print: fn([u8]) fails io.Error) -> Bool {
+  proved require has_no_line_feed(lexicon.dictionary)
   claim before print_line(answer, _) {
     last io.Reader.read_line returned some(line) and is_answer_to(line, answer, lexicon)
   }

@@ -486,6 +486,17 @@ test "dropped letters are read as they were typed, or are refused if they aren't
   })
 }
 
+test "a line feed in a list never reaches an answer" with scenarios {
+  with_tool(() => {
+    write_file("parts", "Schule\nHof\n")
+    expect_answers("-d parts --drop 'e\nHof,\nE\n' --endings 'e\nHof'", [
+      ("Schulhof", "Schul[E] + hof"),
+      ("Hofe", "? Hofe"),
+      ("Hof", "Hof"),
+    ])
+  })
+}
+
 test "a missing file or option is refused" with scenarios {
   with_tool(() => {
     expect run_command("-d x words") == refusing("\"x\": no such file or folder")

@@ -2,7 +2,7 @@
 part proofs/splitter
 
 import ./choice { Piece }
-import ./lexicon { Lexicon }
+import ./lexicon { Lexicon, has_no_line_feed }
 
 // What's printed before a word that can't be split.
 pub const marker: Str = "? "
@@ -83,9 +83,9 @@ pub spec fn shows_no_split(answer: [u8], lexicon: Lexicon, word: Str) -> Bool {
 pub fn describe(lexicon: Lexicon, word: Str) -> Text {
   claim shows_best_split(result, lexicon, word) or shows_no_split(result, lexicon, word)
 
-  // Whatever the entries hold, an answer can't be blank or put the lines after it out of step.
+  // Whatever the lists hold, an answer can't be blank or put the lines after it out of step.
   claim result.size > 0
-  claim if not word.has('\n') { not result.has('\n') }
+  claim if not word.has('\n') and has_no_line_feed(lexicon.dictionary) { not result.has('\n') }
 
   segments = split(lexicon, word) else return "{marker}{word}"
   segments.map(segment => segment.label(lexicon)).join(" + ")

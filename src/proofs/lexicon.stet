@@ -69,6 +69,28 @@ spec fn has_stems_of(dropped: Map<Text, Text>, entries: [Text], drops: [Str]) ->
   }
 }
 
+// Whether `dropped` keeps all that it had `before`, and has just gained the stems for one more
+// item.
+spec fn has_added_stems(
+  dropped: Map<Text, Text>,
+  before: Map<Text, Text>,
+  item: Str,
+  entries: [Text],
+) -> Bool {
+  every stem: Text {
+    if not before.has(stem) and is_stem_of(stem, item, entries) {
+      dropped.get(stem) is some(shown) and shown == item
+    } else {
+      dropped.get(stem) == before.get(stem)
+    }
+  }
+}
+
+// Dropped letters are the end of an entry, so they only have a line feed if an entry does.
+spec fn adds_no_line_feed(dropped: Map<Text, Text>, entries: [Text]) -> Bool {
+  (any entry in entries { entry.has('\n') }) or every _, item in dropped { not item.has('\n') }
+}
+
 // Whether `piece` covers whole letters of the word, and those fold to one of the needles.
 spec fn folds_to_needle(word: Str, piece: Piece, needles: Needles) -> Bool {
   word.is_boundary(piece.start) and word.is_boundary(piece.end) and any needle in needles.texts {
@@ -152,4 +174,80 @@ proof fn stretch_is_a_match(folded: FoldedWord, word: Str, needles: Needles, pie
   origin_is_restored(folded, word, piece.end)
   spec span = Span { start: folded_offset(word, piece.start), end: folded_offset(word, piece.end) }
   prove needles.has_match_at(folded.text, span) and folded.leads_back(span, piece)
+}
+
+proof fn each_folds_to_one(chars: [Int]) {
+  claim forms.apply_mapping(:fold, chars).size == chars.size
+  decreases chars.size
+
+  if chars.size > 0 { each_folds_to_one(chars[1..]) }
+}
+
+proof fn folding_keeps_count(text: [u8]) {
+  require is_utf8(text)
+  claim unicode.folded(text).char_count() == text.char_count()
+
+  forms.mapping_matches_utf8(:fold, text)
+  each_folds_to_one(utf8_chars(text))
+  utf8_chars_size(text)
+  utf8_chars_size(unicode.folded(text))
+}
+
+proof fn restores_when_folded(lexicon: Lexicon, text: [u8], item: Str) {
+  require is_utf8(text)
+  claim lexicon.restores(text, item) == is_stem_of(unicode.folded(text), item, lexicon.parts.texts)
+
+  folded_join(text, item)
+  folding_keeps_count(text)
+}
+
+// A text is a shortened part just if it folds to a stem, and both give the same dropped letters.
+proof fn shortened_is_stem(lexicon: Lexicon, text: [u8]) {
+  require is_utf8(text)
+  claim every stem: Text {
+    if stem.bytes == unicode.folded(text) {
+      match lexicon.first_restorer(text) {
+        some(item) => lexicon.dropped.get(stem) is some(shown) and shown == item
+        none => not lexicon.dropped.has(stem)
+      }
+    }
+  }
+
+  prove every item in lexicon.drop_list {
+    lexicon.restores(text, item) == is_stem_of(unicode.folded(text), item, lexicon.parts.texts)
+  } by {
+    restores_when_folded(lexicon, text, item)
+  }
+}
+
+spec fn Lexicon.has_needle_for(self, word: Str, piece: Piece) -> Bool {
+  match piece.kind {
+    :part => folds_to_needle(word, piece, @parts)
+    :shortened => folds_to_needle(word, piece, @stems)
+    :link => folds_to_needle(word, piece, @links)
+    :ending => folds_to_needle(word, piece, @endings)
+  }
+}
+
+// Only blank entries have no needle, and a piece never folds to a blank text.
+proof fn occurs_as_needle(lexicon: Lexicon, word: Str, piece: Piece) {
+  claim lexicon.occurs_in(word, piece) == lexicon.has_needle_for(word, piece)
+
+  if word.is_boundary(piece.start) and word.is_boundary(piece.end) {
+    spec text = word.bytes[piece.start..piece.end]
+    folded_is_text(text)
+    shortened_is_stem(lexicon, text)
+    prove if piece.kind is :shortened {
+      lexicon.occurs_in(word, piece) == lexicon.has_needle_for(word, piece)
+    } by {
+      if lexicon.first_restorer(text) is some(item) {
+        restores_when_folded(lexicon, text, item)
+        prove unicode.folded(text).size <= Size.max_items()
+        if unicode.folded(text).utf8() is some(stem) {
+          prove lexicon.dropped.has(stem)
+          prove lexicon.stems.texts.has(stem)
+        }
+      }
+    }
+  }
 }
