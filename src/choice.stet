@@ -46,6 +46,13 @@ pub spec fn is_chain(pieces: [Piece], found: [Piece]) -> Bool {
 pub spec fn part_count(pieces: [Piece]) -> Int { pieces.count(piece => piece.kind.is_part) }
 pub spec fn change_count(pieces: [Piece]) -> Int { pieces.count(piece => piece.kind.is_change) }
 
+// Ties go to the split whose list of these is greatest: from the left, long parts and short links.
+pub spec fn preferences(pieces: [Piece]) -> [Int] { pieces.map(piece => preference(piece)) }
+
+pub spec fn preference(piece: Piece) -> Int {
+  if piece.kind.is_part { piece.end - piece.start } else { piece.start - piece.end }
+}
+
 // Returns the split with the fewest parts, then the fewest changes and then the longest first part,
 // or none if the word has no split. `found` may be in any order, and may have repeats.
 pub fn best_split(word_size: Size, found: [Piece]) -> List<Piece>? {
@@ -59,7 +66,9 @@ pub fn best_split(word_size: Size, found: [Piece]) -> List<Piece>? {
         and part_count(chosen) <= part_count(other)
         and if part_count(chosen) == part_count(other) {
           change_count(chosen) <= change_count(other)
-            and if change_count(chosen) == change_count(other) { chosen[0].end >= other[0].end }
+            and if change_count(chosen) == change_count(other) {
+              chosen[0].end >= other[0].end and preferences(chosen) >= preferences(other)
+            }
         }
     }
   }
@@ -76,7 +85,16 @@ pub fn best_split(word_size: Size, found: [Piece]) -> List<Piece>? {
   }
 
   tail = try tails.part_first[0]
-  tails.follow(tail, proof_only(word_size), proof_only(found))
+  pieces = tails.follow(tail, proof_only(word_size), proof_only(found))
+  prove every other: List<Piece> {
+    if is_split(other, word_size, found) and has_same_counts(pieces, other) {
+      preferences(pieces) >= preferences(other)
+    }
+  } by {
+    no_tie_is_lost(tails, word_size, found, pieces, other)
+  }
+
+  pieces
 }
 
 // Works from the end of the word to its start, so that the tails after a piece are final by the
@@ -159,13 +177,14 @@ fn Tails.follow(
   proved require @is_sound(word_size, found) and @leads_to_end(tail, word_size, found)
   claim is_tail(result, word_size, found)
   claim result[0] == tail.first and part_count(result) == tail.parts
-  claim change_count(result) == tail.changes
+  claim change_count(result) == tail.changes and @is_followed_by(result)
 
   var pieces: List<Piece> = [tail.first], last = tail.first
   while @after(last) is some(rest) {
     invariant is_chain(pieces, found)
       and pieces[0] == tail.first
       and pieces[pieces.size - 1] == last
+    invariant @is_followed_by(pieces)
     invariant last.end <= word_size and @can_finish(last, word_size)
     invariant part_count(pieces) + @parts_after(last) == tail.parts
     invariant change_count(pieces) + @changes_after(last) == tail.changes

@@ -36,8 +36,13 @@ spec fn is_valid(segments: [Segment], lexicon: Lexicon, word: Str) -> Bool {
 spec fn part_count(segments: [Segment]) -> Int { segments.count(segment => is_part(segment)) }
 spec fn change_count(segments: [Segment]) -> Int { segments.count(segment => is_change(segment)) }
 
+// Ties go to the split whose list of these is greatest: from the left, long parts and short links.
+spec fn preferences(segments: [Segment]) -> [Int] {
+  segments.map(segment => if is_part(segment) { segment.text.size } else { -segment.text.size })
+}
+
 // Whether `chosen` has fewer parts than `other`, or as few and fewer changes, or as few of both and
-// a first part that's no shorter.
+// a first part that's no shorter, and loses no further tie.
 spec fn is_as_good_as(chosen: [Segment], other: [Segment]) -> Bool {
   if chosen.size == 0 or other.size == 0 { return false }
   if part_count(chosen) != part_count(other) { return part_count(chosen) < part_count(other) }
@@ -45,7 +50,7 @@ spec fn is_as_good_as(chosen: [Segment], other: [Segment]) -> Bool {
     return change_count(chosen) < change_count(other)
   }
 
-  chosen[0].text.size >= other[0].text.size
+  chosen[0].text.size >= other[0].text.size and preferences(chosen) >= preferences(other)
 }
 
 spec fn written(segments: [Segment], lexicon: Lexicon) -> [u8] {
@@ -122,6 +127,7 @@ fn split(lexicon: Lexicon, word: Str) -> List<Segment>? {
     segments.push(Segment { kind: piece.kind, text: word[piece.start..piece.end] })
   }
 
+  prove preferences(segments) == choice.preferences(pieces)
   segments
 }
 

@@ -16,7 +16,7 @@ spec fn beats(pieces: [Piece], other: [Segment]) -> Bool {
     and if choice.part_count(pieces) == part_count(other) {
       choice.change_count(pieces) <= change_count(other)
         and if choice.change_count(pieces) == change_count(other) {
-          pieces[0].end >= other[0].text.size
+          pieces[0].end >= other[0].text.size and choice.preferences(pieces) >= preferences(other)
         }
     }
 }
@@ -65,6 +65,7 @@ proof fn valid_split_was_found(segments: [Segment], lexicon: Lexicon, word: Str,
   claim choice.is_split(pieces_of(segments), word.size, found)
   claim choice.part_count(pieces_of(segments)) == part_count(segments)
   claim choice.change_count(pieces_of(segments)) == change_count(segments)
+  claim choice.preferences(pieces_of(segments)) == preferences(segments)
   claim pieces_of(segments)[0].end == segments[0].text.size
 
   spec pieces = pieces_of(segments)
