@@ -64,6 +64,14 @@ pub spec fn Lexicon.occurs_in(self, word: Str, piece: Piece) -> Bool {
     and @lists(piece.kind, word.bytes[piece.start..piece.end])
 }
 
+// Whether `plain` has the same dictionary and links, but no letters to drop and no endings.
+pub spec fn Lexicon.is_extension_of(self, plain: Lexicon) -> Bool {
+  @dictionary == plain.dictionary
+    and @link_list == plain.link_list
+    and plain.drop_list.size == 0
+    and plain.ending_list.size == 0
+}
+
 // An entry that comes from a line of a file has no line feed.
 pub spec fn has_no_line_feed(entries: [Str]) -> Bool {
   every entry in entries { not entry.has('\n') }

@@ -84,6 +84,51 @@ pub spec fn shows_no_split(answer: [u8], lexicon: Lexicon, word: Str) -> Bool {
   }
 }
 
+// Whether `answer` shows a split with fewer parts than any that `plain` allows.
+spec fn shows_fewer_parts(answer: [u8], full: Lexicon, plain: Lexicon, word: Str) -> Bool {
+  any chosen: List<Segment> {
+    is_valid(chosen, full, word)
+      and answer == written(chosen, full)
+      and every other: List<Segment> {
+        if is_valid(other, plain, word) { part_count(chosen) < part_count(other) }
+      }
+  }
+}
+
+// A word that's split without dropped letters or endings keeps its answer, unless they save parts.
+pub proof fn changes_only_save_parts(
+  plain: Lexicon,
+  full: Lexicon,
+  word: Str,
+  before: [u8],
+  after: [u8],
+) {
+  require full.is_extension_of(plain), plain.search_misses_nothing(), full.search_misses_nothing()
+  require shows_best_split(before, plain, word)
+  require shows_best_split(after, full, word) or shows_no_split(after, full, word)
+  claim after == before or shows_fewer_parts(after, full, plain, word)
+
+  prove every segments: List<Segment> {
+    is_valid(segments, plain, word)
+      == (is_valid(segments, full, word) and change_count(segments) == 0)
+  } by {
+    plain_splits_have_no_changes(segments, plain, full, word)
+  }
+
+  prove every a: List<Segment> {
+    every b: List<Segment> {
+      if is_valid(a, plain, word)
+          and is_valid(b, plain, word)
+          and is_as_good_as(a, b)
+          and is_as_good_as(b, a) {
+        written(a, plain) == written(b, full)
+      }
+    }
+  } by {
+    best_split_is_unique(a, b, plain, full, word)
+  }
+}
+
 // Returns the best split, as in "Stadt + rat + (s) + wahl", or else the marker and the word.
 pub fn describe(lexicon: Lexicon, word: Str) -> Text {
   claim shows_best_split(result, lexicon, word) or shows_no_split(result, lexicon, word)

@@ -78,3 +78,45 @@ proof fn valid_split_was_found(segments: [Segment], lexicon: Lexicon, word: Str,
     segment_occurs(segments, i, lexicon, word)
   }
 }
+
+proof fn plain_splits_have_no_changes(
+  segments: [Segment],
+  plain: Lexicon,
+  full: Lexicon,
+  word: Str,
+) {
+  require full.is_extension_of(plain)
+  claim is_valid(segments, plain, word)
+    == (is_valid(segments, full, word) and change_count(segments) == 0)
+}
+
+// Without changes, a segment's preference gives both its kind and its size.
+proof fn preferences_fix_segments(a: [Segment], b: [Segment]) {
+  require spelling(a) == spelling(b), preferences(a) == preferences(b)
+  require every segment in a { segment.text.size > 0 and not is_change(segment) }
+  require every segment in b { segment.text.size > 0 and not is_change(segment) }
+  claim a == b
+  decreases a.size
+
+  if a.size > 0 {
+    prove preferences(a)[0] == preferences(b)[0]
+    prove spelling(a) == a[0].text.bytes + spelling(a[1..])
+    prove spelling(b) == b[0].text.bytes + spelling(b[1..])
+    prove a[0] == b[0]
+    preferences_fix_segments(a[1..], b[1..])
+  }
+}
+
+proof fn best_split_is_unique(
+  a: [Segment],
+  b: [Segment],
+  plain: Lexicon,
+  full: Lexicon,
+  word: Str,
+) {
+  require full.is_extension_of(plain), is_valid(a, plain, word), is_valid(b, plain, word)
+  require is_as_good_as(a, b), is_as_good_as(b, a)
+  claim written(a, plain) == written(b, full)
+
+  preferences_fix_segments(a, b)
+}
