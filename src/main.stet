@@ -69,8 +69,6 @@ fn read_dictionary(path: Path) -> List<Text> {
 
   var input = io.reader(path), entries = List<Text>()
   while input.read_line() is some(line) {
-    invariant every entry in entries { not entry.has('\n') }
-
     entry = lines.entry(line) catch damage {
       fail DamagedDictionary { file: path.display(), line_number: entries.size + 1, damage }
     }

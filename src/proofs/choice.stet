@@ -142,13 +142,11 @@ proof fn no_tie_is_lost(
 
   counts_match_table(tails, word_size, found, chosen)
   no_tail_is_missed(tails, word_size, found, other)
-  prove preference(chosen[0]) >= preference(other[0])
   if preference(chosen[0]) == preference(other[0]) {
     prove chosen[0].end == other[0].end and chosen[0].kind.is_part == other[0].kind.is_part
     if other.size > 1 {
       no_tail_is_missed(tails, word_size, found, other[1..])
       prove chosen.size > 1
-      counts_match_table(tails, word_size, found, chosen[1..])
       prove tails.covers(other[0], tails.parts_from(other[0]), tails.changes_from(other[0]))
       prove has_same_counts(chosen[1..], other[1..])
       no_tie_is_lost(tails, word_size, found, chosen[1..], other[1..])

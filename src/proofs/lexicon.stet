@@ -190,7 +190,6 @@ proof fn folding_keeps_count(text: [u8]) {
   forms.mapping_matches_utf8(:fold, text)
   each_folds_to_one(utf8_chars(text))
   utf8_chars_size(text)
-  utf8_chars_size(unicode.folded(text))
 }
 
 proof fn restores_when_folded(lexicon: Lexicon, text: [u8], item: Str) {
@@ -242,11 +241,7 @@ proof fn occurs_as_needle(lexicon: Lexicon, word: Str, piece: Piece) {
     } by {
       if lexicon.first_restorer(text) is some(item) {
         restores_when_folded(lexicon, text, item)
-        prove unicode.folded(text).size <= Size.max_items()
-        if unicode.folded(text).utf8() is some(stem) {
-          prove lexicon.dropped.has(stem)
-          prove lexicon.stems.texts.has(stem)
-        }
+        if unicode.folded(text).utf8() is some(stem) { prove lexicon.dropped.has(stem) }
       }
     }
   }

@@ -98,13 +98,7 @@ proof fn preferences_fix_segments(a: [Segment], b: [Segment]) {
   claim a == b
   decreases a.size
 
-  if a.size > 0 {
-    prove preferences(a)[0] == preferences(b)[0]
-    prove spelling(a) == a[0].text.bytes + spelling(a[1..])
-    prove spelling(b) == b[0].text.bytes + spelling(b[1..])
-    prove a[0] == b[0]
-    preferences_fix_segments(a[1..], b[1..])
-  }
+  if a.size > 0 { preferences_fix_segments(a[1..], b[1..]) }
 }
 
 proof fn best_split_is_unique(
