@@ -1,6 +1,6 @@
 # decompound
 
-Splits compound words into the parts in your dictionary, allowing linking letters between them. It picks the split with the fewest parts, and of those the one with the longest first part.
+Splits compound words into the parts in your dictionary, allowing linking letters between them. If you list them, parts may also drop letters, and the word may have an ending. It picks the split with the fewest parts, then the fewest such changes, and then the longest first part.
 
 Build it with `stet release -o out/decompound`. Then:
 
@@ -10,36 +10,52 @@ Build it with `stet release -o out/decompound`. Then:
     Wachs + tube
     ? Stadtpark
 
+A dictionary of base forms needs `--drop` and `--endings` too:
+
+    $ printf 'Schule\nHof\nHilfe\nMittel\nHaus\nTür\nBau\nFirma\n' > nouns.txt
+    $ printf 'Schulhof\nHilfsmittel\nHaustüren\nBaufirmen\nHäuser\n' |
+        out/decompound -d nouns.txt -l s --drop e,a --endings en,er
+    Schul[e] + hof
+    Hilf[e] + (s) + mittel
+    Haus + tür + {en}
+    Bau + firm[a] + {en}
+    ? Häuser
+
 ## Using it
 
     decompound --dictionary FILE [--dictionary FILE]... [--links LIST] [--drop LIST] [--endings LIST] [WORDS]
 
 - `-d`, `--dictionary`: a UTF-8 file with one part on each line. Give it at least once. The entries of all the files make one dictionary, whatever their order.
 - `-l`, `--links`: the letter sequences that may join two parts, with commas between them. It can be repeated. There are none by default.
-- `--drop`: the letters that an entry may lose at its end, listed in the same way. Such a shortened part keeps at least three letters, and never ends the word.
+- `--drop`: the letters that an entry may lose at its end, listed in the same way. Such a shortened part lacks just one item of the list, keeps at least three letters, and never ends the word. If several items would restore an entry, the first that you listed is shown, as you spelled it.
 - `--endings`: the letters that may follow the last part, listed in the same way. A word has one ending at most, and never after a link.
 - `WORDS`: a UTF-8 file with one word on each line. Without it, or with `-`, words are read from standard input and answered as they arrive.
 
 Each line gets one line back. Parts keep the word's own spelling, dropped letters follow their part in square brackets, links are in parentheses, an ending is in braces, and a word that can't be split is printed after `? `. Case is ignored in any alphabet, letter for letter and with no rules for a particular language, so "SS" doesn't match "ß", and Turkish "I" doesn't match "ı". If you need both "Fußball" and "FUSSBALL" split, add "Fuss" beside "Fuß" in the dictionary. A word that's in the dictionary itself comes back whole, as one part.
 
-The lines of output aren't escaped, so they can be ambiguous if an entry or a link has a `+` or a parenthesis in it, or an entry begins with `?`. Then "A + B" may be one part or two, "(s)" a part or a link, and "? A" a part or a marked word. Without such entries and links, each line can be read in just one way.
+Each shortened part is one change, and so is an ending. Changes only count between splits with equally few parts, so "Tagebuch" stays `Tag + (e) + buch` and doesn't become `Tage[n] + buch`. A part's length is that of its letters in the word. The two lists change a word's answer only if it was marked without them, or now has fewer parts.
+
+Letters that change inside a part, as from "Haus" to "Häuser", aren't handled. Nor does the tool know which entry really takes which ending, or drops which letters, so above it would also split "Hofen" as `Hof + {en}`.
+
+The lines of output aren't escaped, so they can be ambiguous if an entry, a link or an ending has a `+`, a parenthesis, a square bracket or a brace in it, or an entry begins with `?`. Then "A + B" may be one part or two, "(s)" a part or a link, "Schul[e]" a whole part or a shortened one, "{en}" a part or an ending, and "? A" a part or a marked word. Without such entries, links and endings, each line can be read in just one way.
 
 Byte-order marks at the very start of a line are dropped, in dictionaries and in words, so lists that each begin with one can be joined. A dictionary is refused if a line isn't UTF-8, or if an entry, without its leading marks and the whitespace around it, still holds a NUL, a CR or a byte-order mark. No word is split then, and the message names the file, its first such line and what was found:
 
     decompound: "old-mac.txt": line 1 of the dictionary has a CR in its entry
 
-That catches lines that end in CR alone, and most UTF-16. Other encodings aren't guessed at, so a file in one that happens to pass this rule is read as UTF-8, and its entries won't match. Words and links aren't refused for a NUL, a CR or a mark.
+That catches lines that end in CR alone, and most UTF-16. Other encodings aren't guessed at, so a file in one that happens to pass this rule is read as UTF-8, and its entries won't match. Words and the items of the three lists aren't refused for a NUL, a CR or a mark.
 
 The exit code is 0 even if some words can't be split. It's 1 if a word isn't UTF-8: that line is reported and marked, and the rest are still split. It's 2 for a wrong option, a file that can't be read, a dictionary that's refused, or answers that can't be written. If the reader of a pipe goes away, as with `| head`, the tool ends quietly with 141.
 
-A dictionary of 400,000 parts takes a second or two to load and 350 to 850 MB of memory, depending on their length and alphabet. A million words then take six to ten seconds. A word's time grows with the total length of all the parts found in it, so entries that overlap themselves, like a run of 400,000 "a"s, can make one huge word take seconds.
+A dictionary of 400,000 parts takes a second or two to load and 350 to 850 MB of memory, depending on their length and alphabet. A million words then take six to ten seconds. A handful of items in `--drop` and `--endings` about doubles those times, and up to doubles the memory, depending on how many entries can be shortened. A word's time grows with the total length of all the parts found in it, so entries that overlap themselves, like a run of 400,000 "a"s, can make one huge word take seconds.
 
 ## What's proved
-These hold for every word, dictionary and list of links:
+These hold for every word and dictionary, and all lists of links, letters to drop and endings:
 - An answer is either a split, or `? ` and the unchanged word. A word with no valid split is always marked.
-- A split's parts and links, in order, spell exactly the word, and are written as shown above.
-- Each link has a part on both sides.
-- Every part is in the dictionary and every link is on the list, ignoring case. This rests on a check at run time: each match that the search reports is compared with its entry, and a false one stops the tool.
+- A split's parts, links and ending, in order and without the dropped letters, spell exactly the word, and are written as shown above.
+- Each link has a part on both sides. An ending comes straight after a part, and ends the word. A shortened part keeps at least three characters, and never ends the word.
+- Every part, with any dropped letters put back, is in the dictionary, and those letters, every link and any ending are on their lists, ignoring case. This rests on a check at run time: each match that the search reports is compared with what it was looking for, and a false one stops the tool.
+- The dropped letters that are shown are the first item of the list that restores an entry, spelled as it's listed.
 - Each line that's read gets one answer before the next is read, until the input ends or reading or writing fails. The answer is the one for that line, and has no line feed in it.
 - No word is split until every dictionary that's named has been read to its end. The entries that are used are just those on the lines that were read.
 - A dictionary's line is refused just if it isn't UTF-8, or its entry holds a NUL, a CR or a byte-order mark. No word is split then.
@@ -48,18 +64,21 @@ These hold for every word, dictionary and list of links:
 
 These hold too, provided that the search in src/search.stet misses no match:
 - A word is marked only if it has no valid split.
-- No valid split has fewer parts than the chosen one, and none with as few has a longer first part.
+- No valid split has fewer parts than the chosen one. None with as few has fewer changes, and none with as few of both has a longer first part.
+- Further ties go, from the left, to no link or the shorter one, and to the longer part.
+- `--drop` and `--endings` change a word's answer only if it was marked without them, or now has fewer parts.
 
-That search looks for the entries in the word, byte for byte, once case has been folded in both. It's done by the library multi_search, which has no proof for overlapping matches. Folding the case before it, and mapping its matches back to the word, are proved to lose no part or link.
+That search looks for the entries in the word, byte for byte, once case has been folded in both. It's done by the library multi_search, which has no proof for overlapping matches. Folding the case and shortening the entries before it, and mapping its matches back to the word, are proved to lose no part, link or ending.
 
-The proofs begin at the lists of dictionary files and of links, and at each line that has been read, and end where an answer is handed over to be printed. They take "case" and "whitespace" as Stet's unicode library defines them. They don't say that a word is answered in any given time, or that memory suffices.
+The proofs begin at the lists of dictionary files, links, letters to drop and endings, and at each line that has been read, and end where an answer is handed over to be printed. They take "case" and "whitespace" as Stet's unicode library defines them. They don't say that a word is answered in any given time, or that memory suffices.
 
 ## What's only tested
 - That the search misses no match. It's compared with trying each entry at each offset, for small and large sets of entries.
 - That each match is found only once, however often its entry is repeated.
 - Which letters differ only in case, and that text isn't normalized.
-- Further ties. They're compared with a model that tries every split.
 - That several dictionaries give the very same answers as one with all their entries, in any order, even where splits tie.
 - That a refusal names the right file, the first bad line and what was found there.
-- Options, turning `--links` into a list, cutting the dictionaries and the words into lines, and printing each answer with its line feed and nothing else.
+- Options, turning `--links`, `--drop` and `--endings` into their lists, cutting the dictionaries and the words into lines, and printing each answer with its line feed and nothing else.
 - Exit codes, including those for answers that can't be written and for a dictionary that's too large, and large inputs.
+
+Whole answers are also compared with a model that tries every split.

@@ -72,7 +72,7 @@ pub spec fn Lexicon.is_extension_of(self, plain: Lexicon) -> Bool {
     and plain.ending_list.size == 0
 }
 
-// An entry that comes from a line of a file has no line feed.
+// This holds for entries that come from the lines of a file.
 pub spec fn has_no_line_feed(entries: [Str]) -> Bool {
   every entry in entries { not entry.has('\n') }
 }
