@@ -1,10 +1,10 @@
 # Notes
 
 ## Open questions about the spec
-None.
+- Which entry should `--entries` show if several differ only in case, like "Essen" and "essen"? The ticket doesn't say. The first one listed would break rule 8, and the ticket says that the word's case doesn't matter. So for now it's the one that sorts first by Unicode code points, which is "Essen", even for the word "essen". That also puts "HAUS" before "Haus".
 
 ## Rules that must always hold
-1. The parts, the links and any ending, in order and without the dropped letters, spell exactly my word.
+1. The parts, the links and any ending, in order and without the dropped letters, spell exactly my word. With `--entries` that's still true of the split, but its line needn't spell the word.
 2. Every part, with any dropped letters put back, is in my dictionary. Those letters, every link and any ending are on my lists, whatever their case.
 3. A link only ever stands between two parts: never first, last or beside another link.
 4. No valid split has fewer parts than the one I get, and none with as few has fewer changes. Each shortened part is one change, and so is an ending.
@@ -17,6 +17,8 @@ None.
 11. A shortened part keeps at least three letters, and never ends the word.
 12. A word has one ending at most. It comes straight after the last part, and ends the word.
 13. `--drop` and `--endings` change a word's answer only if it was marked without them, or now has fewer parts.
+14. Everything that `--entries` shows for a split word is an entry of my dictionary, letter for letter and in the same case.
+15. With and without `--entries`, the same words are marked, and the entries are those of the same parts, in the same order.
 
 ## Other rules
 - The items of `--drop` and `--endings` are read as links are, so what's said here of a link's whitespace, marks, commas and encoding goes for them too. Blank or repeated ones are ignored.
