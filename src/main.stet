@@ -1,5 +1,5 @@
 // decompound --dictionary FILE [--dictionary FILE]... [--links LIST] [--drop LIST]
-//   [--endings LIST] [WORDS]
+//   [--endings LIST] [--entries] [WORDS]
 //
 // Reads the dictionaries, and then answers each line of words as it arrives.
 must be proved
@@ -12,7 +12,8 @@ import unicode
 import ./lexicon { Lexicon, has_no_line_feed }
 import ./lines
 import ./search
-import ./splitter
+import ./spellings { Spellings }
+import ./splitter { View }
 
 // Splits compound words into the fewest dictionary parts.
 data Options {
@@ -20,6 +21,7 @@ data Options {
   links: List<Text>,             // letters that may join two parts, with commas between, as in s,en
   drops: List<Text>,             // letters that a part may lose at its end, as in e,en
   endings: List<Text>,           // letters that may follow the last part, as in n,en,er
+  shows_entries: Bool,           // show just each part's dictionary entry, with tabs between
   words: cli.FileOrDash?,        // the words, one on each line (default: standard input)
 } where dictionaries.size > 0, "--dictionary is needed"
 
@@ -28,6 +30,7 @@ Options is cli.Cli {
   links as "-l --links LIST",
   drops as "--drop LIST",
   endings as "--endings LIST",
+  shows_entries as "--entries",
   words as "WORDS"
 }
 
@@ -128,7 +131,12 @@ fn print_line(answer: [u8], print: fn([u8]) fails io.Error) {
 }
 
 // Prints one line for each line of the input, and returns whether all of them were UTF-8.
-fn split_lines(lexicon: Lexicon, edit input: io.Reader, print: fn([u8]) fails io.Error) -> Bool {
+fn split_lines(
+  lexicon: Lexicon,
+  view: View,
+  edit input: io.Reader,
+  print: fn([u8]) fails io.Error,
+) -> Bool {
   proved require has_no_line_feed(lexicon.dictionary)
   claim before print_line(answer, _) {
     last io.Reader.read_line returned some(line) and is_answer_to(line, answer, lexicon)
@@ -151,7 +159,7 @@ fn split_lines(lexicon: Lexicon, edit input: io.Reader, print: fn([u8]) fails io
     line_number += 1
     if line.utf8() is some(text) {
       word = lines.content(text)
-      print_line(if word.is_empty() { "" } else { splitter.describe(lexicon, word) }, print)
+      print_line(if word.is_empty() { "" } else { splitter.describe(lexicon, word, view) }, print)
     } else {
       // One damaged line shouldn't cost an indexer the rest of its list.
       Log.line("decompound: line {line_number} of the words isn't UTF-8")
@@ -165,19 +173,21 @@ fn split_lines(lexicon: Lexicon, edit input: io.Reader, print: fn([u8]) fails io
 
 fn run(options: Options) -> u8 {
   // No word is split until the dictionaries have been read, and then it's by just their entries.
-  claim before split_lines(lexicon, _, _) {
-    last read_dictionaries(files) returned entries
+  claim before split_lines(lexicon, _, _, _) {
+    last read_dictionaries(files) returned listed
       and identical(files, options.dictionaries)
-      and lexicon.dictionary == entries.map(entry => unicode.trim(entry))
+      and lexicon.dictionary == listed.map(entry => unicode.trim(entry))
   }
 
   var input = io.reader_or_stdin(options.words?.path())
   links = parse_list("--links", options.links)
   drops = parse_list("--drop", options.drops)
   endings = parse_list("--endings", options.endings)
-  lexicon = Lexicon(read_dictionaries(options.dictionaries), links, drops, endings)
+  entries = read_dictionaries(options.dictionaries)
+  lexicon = Lexicon(entries, links, drops, endings)
+  view: View = if options.shows_entries { :entries(Spellings(entries)) } else { :segments }
   var is_all_text = true
-  io.with_stdout(print => { is_all_text = split_lines(lexicon, edit input, print) })
+  io.with_stdout(print => { is_all_text = split_lines(lexicon, view, edit input, print) })
   if is_all_text { 0 } else { 1 }
 }
 

@@ -3,9 +3,13 @@ part proofs/splitter
 
 import ./choice { Piece }
 import ./lexicon { Lexicon, has_no_line_feed }
+import ./spellings { Spellings }
 
 // What's printed before a word that can't be split.
 pub const marker: Str = "? "
+
+// How a split is shown: as all of its segments, or as just the dictionary's entries for its parts.
+pub type View = segments | entries(Spellings)
 
 // A part, a link or an ending, spelled as it is in the word.
 data Segment { kind: choice.Kind, text: Str }
@@ -129,8 +133,9 @@ pub proof fn changes_only_save_parts(
   }
 }
 
-// Returns the best split, as in "Stadt + rat + (s) + wahl", or else the marker and the word.
-pub fn describe(lexicon: Lexicon, word: Str) -> Text {
+// Returns the best split, as in "Stadt + rat + (s) + wahl" or "Stadt\tRat\tWahl", or else the
+// marker and the word.
+pub fn describe(lexicon: Lexicon, word: Str, view: View = :segments) -> Text {
   claim shows_best_split(result, lexicon, word) or shows_no_split(result, lexicon, word)
 
   // Whatever the lists hold, an answer can't be blank or put the lines after it out of step.
@@ -138,7 +143,13 @@ pub fn describe(lexicon: Lexicon, word: Str) -> Text {
   claim if not word.has('\n') and has_no_line_feed(lexicon.dictionary) { not result.has('\n') }
 
   segments = split(lexicon, word) else return "{marker}{word}"
-  segments.map(segment => segment.label(lexicon)).join(" + ")
+  match view {
+    :segments => segments.map(segment => segment.label(lexicon)).join(" + ")
+    :entries(spellings) => segments
+      .filter(segment => segment.kind.is_part)
+      .map(part => part.entry(lexicon, spellings))
+      .join("\t")
+  }
 }
 
 fn split(lexicon: Lexicon, word: Str) -> List<Segment>? {
@@ -185,4 +196,12 @@ fn Segment.label(self, lexicon: Lexicon) -> Text {
     :link => "({@text})"
     :ending => "\{{@text}}"
   }
+}
+
+// Returns the dictionary's entry for a whole or shortened part.
+fn Segment.entry(self, lexicon: Lexicon, spellings: Spellings) -> Text {
+  proved require @kind.is_part and lexicon.lists(@kind, @text)
+
+  dropped = if @kind is :shortened { lexicon.dropped_from(@text) } else { "" }
+  spellings.entry_for("{@text}{dropped}")
 }

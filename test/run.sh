@@ -33,10 +33,18 @@ for part in Stadt Rat Wahl; do echo "$part" > "$part"; done
 expect_exit 0 "$PROGRAM" -d Stadt --dictionary=Rat -dWahl -l s words
 diff expected out
 
+# --entries takes no value, so the limits let it read the words that are named after it.
+expect_exit 0 "$PROGRAM" -d parts -l s --entries words
+printf 'Stadt\tRat\tWahl\n? Stadtpark\n' | cmp - out
+expect_exit 2 "$PROGRAM" -d parts --entries=words
+cmp /dev/null out
+
 # A word that isn't UTF-8 comes back byte for byte.
 printf 'R\344te\nRat\n' > damaged
 printf '? R\344te\nRat\n' > expected
 expect_exit 1 "$PROGRAM" -d parts damaged
+cmp expected out
+expect_exit 1 "$PROGRAM" -d parts --entries damaged
 cmp expected out
 
 # It keeps its byte-order marks too, except for one at the very start of the input.
