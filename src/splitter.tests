@@ -92,9 +92,13 @@ fn written(word: [(Letter, Bool)]) -> Text {
     .join("")
 }
 
-fn modeled(word: [(Letter, Bool)], lists: Lists) -> Text {
+fn modeled_split(word: [(Letter, Bool)], lists: Lists) -> List<Step>? {
   splits = every_split(word.map(((letter, _)) => letter), lists)
-  best = splits.min_by(steps => rank(steps)) else return "? {written(word)}"
+  splits.min_by(steps => rank(steps))
+}
+
+fn modeled(word: [(Letter, Bool)], lists: Lists) -> Text {
+  best = modeled_split(word, lists) else return "? {written(word)}"
   var labels = List<Text>(), from = 0
   for at, step in best {
     part_text = written(word[from..from + step.size])
@@ -217,4 +221,53 @@ test "matches the model on long words, and the new lists only change an answer t
   expect answers.count(answer => answer.count("[") >= 2) >= 50
   expect answers.count(answer => answer.contains("] + (")) >= 50
   expect answers.count(answer => answer.contains("] + \{")) >= 50
+}
+
+// An entry in the case that the dictionary gives it, beside its letters.
+data Spelled { letters: List<Letter>, text: Text }
+
+fn modeled_entries(word: [(Letter, Bool)], lists: Lists, dictionary: [Spelled]) -> Text {
+  best = modeled_split(word, lists) else return "? {written(word)}"
+  var shown = List<Text>(), from = 0
+  for step in best {
+    var letters = word[from..from + step.size].map(((letter, _)) => letter)
+    if step.dropped is some(item) { letters.extend(lists.drops[item]) }
+    candidates = dictionary.filter(entry => entry.letters == letters).map(entry => entry.text)
+    shown.push(candidates.sorted_by(text => text.char_list())[0])
+    from += step.size + step.gap
+  }
+
+  shown.join("\t")
+}
+
+fn in_random_case(edit rng: random.Rng, letters: [Letter]) -> List<(Letter, Bool)> {
+  letters.map(letter => (letter, rng.below(2) == 0))
+}
+
+test "shows the entries of the model's parts, however the dictionary is spelled and ordered" {
+  var rng = random.new(2), splits = List<Text>()
+  for _ in 0..200 {
+    parts = random_entries(edit rng, 8, 2, 6)
+    links = random_entries(edit rng, 1, 1, 2)
+    drops = random_entries(edit rng, 3, 1, 2)
+    lists = Lists { parts, links, drops, endings: random_entries(edit rng, 2, 1, 2) }
+
+    // Half of the parts are listed twice, mostly in different cases.
+    dictionary = (parts + parts[..4]).map(letters => Spelled {
+      letters,
+      text: written(in_random_case(edit rng, letters)),
+    })
+
+    var entries = dictionary.map(entry => entry.text)
+    rng.shuffle(edit entries)
+    (lexicon, view) = (lexicon_of(lists), View.entries(Spellings(entries)))
+    for letters in random_entries(edit rng, 25, 4, 14) {
+      word = in_random_case(edit rng, letters)
+      expect describe(lexicon, written(word), view) == modeled_entries(word, lists, dictionary)
+      splits.push(describe(lexicon, written(word)))
+    }
+  }
+
+  // The words reach each kind of segment, and some are marked.
+  for sign in ["[", "(", "\{", marker] { expect splits.count(split => split.contains(sign)) >= 50 }
 }
