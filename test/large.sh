@@ -35,11 +35,18 @@ END {
     print stem[a] "s" stem[b] drop[b] ending > "words"
     shown = drop[a] == "" ? "" : "[" drop[a] "]"
     print stem[a] shown " + (s) + " stem[b] drop[b] " + {" ending "}" > "expected"
+    print toupper(stem[a] drop[a] "\t" stem[b] drop[b]) > "entries"
   }
 }' parts
 timeout 60 "$PROGRAM" -d longer -l s --drop x,xy,z,zz,yx --endings v,vw,w,ww,wv words > out \
   || { echo "dropped letters and endings: exit code $?"; exit 1; }
 cmp expected out
+
+# The same words as entries, which this dictionary spells in capitals.
+tr a-z A-Z < longer > capitals
+timeout 60 "$PROGRAM" -d capitals -l s --drop x,xy,z,zz,yx --endings v,vw,w,ww,wv --entries words \
+  > out || { echo "entries: exit code $?"; exit 1; }
+cmp entries out
 
 # Words of a million letters, with more splits than could ever be tried one by one. The second
 # only turns out to have none at its last letter.
@@ -56,6 +63,11 @@ cmp expected out
 # Here every stretch could also be a shortened part, and the second word has an ending.
 { cat split; echo aaaa; cat split; echo 'aaaa + {b}'; } > expected
 "$PROGRAM" -d parts --drop a --endings a,b words > out
+cmp expected out
+
+# Each of those words has 250,000 entries.
+{ cat split; echo aaaa; cat split; echo aaaa; } | tr -d ' ' | tr + '\t' > expected
+"$PROGRAM" -d parts --drop a --endings a,b --entries words > out
 cmp expected out
 
 # A dictionary that's cut from running text has its common words many times over, which mustn't slow
