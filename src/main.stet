@@ -116,12 +116,13 @@ fn parse_list(option: Str, arguments: [Text]) -> List<Text> {
 
 // Whether `answer` is what a line of words should get back. No real line is too long for `utf8`,
 // but a proof's lists have no limit.
-spec fn is_answer_to(line: [u8], answer: [u8], lexicon: Lexicon) -> Bool {
+spec fn is_answer_to(line: [u8], answer: [u8], lexicon: Lexicon, view: View) -> Bool {
   if line.size > Size.max_items() { return false }
   text = line.utf8() else return answer == "? ".bytes + line
   word = unicode.trim(lines.after_marks(text))
   if word.is_empty() { return answer.size == 0 }
-  splitter.shows_best_split(answer, lexicon, word) or splitter.shows_no_split(answer, lexicon, word)
+  splitter.shows_best_split(answer, lexicon, word, view)
+    or splitter.shows_no_split(answer, lexicon, word)
 }
 
 // Claims can't name a callback's calls, so all output has to go through here.
@@ -137,9 +138,9 @@ fn split_lines(
   edit input: io.Reader,
   print: fn([u8]) fails io.Error,
 ) -> Bool {
-  proved require has_no_line_feed(lexicon.dictionary)
+  proved require has_no_line_feed(lexicon.dictionary) and view.suits(lexicon)
   claim before print_line(answer, _) {
-    last io.Reader.read_line returned some(line) and is_answer_to(line, answer, lexicon)
+    last io.Reader.read_line returned some(line) and is_answer_to(line, answer, lexicon, view)
   }
 
   claim before print_line(answer, _) { not answer.has('\n') }
@@ -159,6 +160,7 @@ fn split_lines(
     line_number += 1
     if line.utf8() is some(text) {
       word = lines.content(text)
+      prove not word.has('\n')
       print_line(if word.is_empty() { "" } else { splitter.describe(lexicon, word, view) }, print)
     } else {
       // One damaged line shouldn't cost an indexer the rest of its list.
@@ -178,6 +180,9 @@ fn run(options: Options) -> u8 {
       and identical(files, options.dictionaries)
       and lexicon.dictionary == listed.map(entry => unicode.trim(entry))
   }
+
+  // Entries are shown just if the user asked for them.
+  claim before split_lines(_, shown, _, _) { (shown is :entries(_)) == options.shows_entries }
 
   var input = io.reader_or_stdin(options.words?.path())
   links = parse_list("--links", options.links)

@@ -1,21 +1,62 @@
 // Finds how the dictionary spells an entry, given its letters in any case.
 import unicode
 
-pub type Spellings { by_folded: Map<Text, Text> }
+pub type Spellings {
+  // The entries that the user gave, without the whitespace around them, for claims to refer to.
+  pub readonly dictionary: ProofOnly<List<Str>>,
+  by_folded: Map<Text, Text>,
+}
+  claim has_spellings_of(@by_folded, @dictionary)
+
+// Of the entries that are `text` in any case, the one that sorts first.
+pub spec fn spelling_of(text: [u8], dictionary: [Str]) -> Str? {
+  dictionary.first_where(entry => is_spelling_of(entry, text, dictionary))
+}
+
+spec fn is_spelling_of(entry: Str, text: [u8], dictionary: [Str]) -> Bool {
+  unicode.folded(entry) == unicode.folded(text) and every other in dictionary {
+    if unicode.folded(other) == unicode.folded(text) { entry <= other }
+  }
+}
+
+// Whether `by_folded` has just entries under their folded text, and for each entry, one that sorts
+// no later.
+spec fn has_spellings_of(by_folded: Map<Text, Text>, entries: [Str]) -> Bool {
+  (every folded, kept in by_folded { entries.has(kept) and folded.bytes == unicode.folded(kept) })
+    and every entry in entries {
+      any folded, kept in by_folded { folded.bytes == unicode.folded(entry) and kept <= entry }
+    }
+}
 
 // Whitespace around an entry is dropped. Of the entries that differ only in case, the one that
 // sorts first is kept, so that the order of the dictionaries never changes an answer.
 pub fn Spellings.new(entries: [Text]) -> Spellings {
+  claim result.dictionary == entries.map(entry => unicode.trim(entry))
+
+  dictionary = entries.map(entry => unicode.trim(entry))
   var by_folded = Map<Text, Text>()
-  for entry in entries.map(entry => unicode.trim(entry)) {
+  for at, entry in dictionary {
+    invariant has_spellings_of(by_folded, dictionary[..at])
+
     folded = unicode.fold_simple(entry)
     if by_folded.get(folded) is some(kept) and kept <= entry { continue }
     by_folded[folded] = entry
   }
 
-  Spellings { by_folded }
+  Spellings { dictionary: proof_only(dictionary), by_folded }
 }
 
 pub fn Spellings.entry_for(self, text: Str) -> Str {
-  @by_folded.get(unicode.fold_simple(text)) else panic("a part is always in the dictionary")
+  proved require any entry in @dictionary { unicode.folded(entry) == unicode.folded(text) }
+  claim spelling_of(text, @dictionary) == some(result)
+  claim @dictionary.has(result) and unicode.folded(result) == unicode.folded(text)
+
+  @by_folded[unicode.fold_simple(text)]
+}
+
+// The order of the entries, and any repeats, never change which spelling is shown.
+pub proof fn order_changes_no_spelling(text: Str, a: [Str], b: [Str]) {
+  require every entry in a { b.has(entry) }
+  require every entry in b { a.has(entry) }
+  claim spelling_of(text, a) == spelling_of(text, b)
 }

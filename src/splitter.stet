@@ -3,13 +3,18 @@ part proofs/splitter
 
 import ./choice { Piece }
 import ./lexicon { Lexicon, has_no_line_feed }
-import ./spellings { Spellings }
+import ./spellings { Spellings, spelling_of }
 
 // What's printed before a word that can't be split.
 pub const marker: Str = "? "
 
 // How a split is shown: as all of its segments, or as just the dictionary's entries for its parts.
 pub type View = segments | entries(Spellings)
+
+// Whether any entries that the view shows come from the lexicon's own dictionary.
+pub spec fn View.suits(self, lexicon: Lexicon) -> Bool {
+  if self is :entries(spellings) { spellings.dictionary == lexicon.dictionary } else { true }
+}
 
 // A part, a link or an ending, spelled as it is in the word.
 data Segment { kind: choice.Kind, text: Str }
@@ -57,7 +62,7 @@ spec fn is_as_good_as(chosen: [Segment], other: [Segment]) -> Bool {
   chosen[0].text.size >= other[0].text.size and preferences(chosen) >= preferences(other)
 }
 
-spec fn written(segments: [Segment], lexicon: Lexicon) -> [u8] {
+spec fn written_as_segments(segments: [Segment], lexicon: Lexicon) -> [u8] {
   segments
     .map(segment => match segment.kind {
       :part => segment.text.bytes
@@ -68,11 +73,28 @@ spec fn written(segments: [Segment], lexicon: Lexicon) -> [u8] {
     .join(" + ")
 }
 
+// A valid split never gets the placeholders in the `else`s.
+spec fn entry_of(part: Segment, lexicon: Lexicon) -> Str {
+  dropped = if part.kind is :shortened { lexicon.first_restorer(part.text) else "" } else { "" }
+  spelling_of(part.text.bytes + dropped.bytes, lexicon.dictionary) else ""
+}
+
+spec fn written_as_entries(segments: [Segment], lexicon: Lexicon) -> [u8] {
+  segments.filter(segment => is_part(segment)).map(part => entry_of(part, lexicon).bytes).join("\t")
+}
+
+spec fn written(segments: [Segment], lexicon: Lexicon, view: View) -> [u8] {
+  match view {
+    :segments => written_as_segments(segments, lexicon)
+    :entries(_) => written_as_entries(segments, lexicon)
+  }
+}
+
 // Whether `answer` shows a valid split that no other beats.
-pub spec fn shows_best_split(answer: [u8], lexicon: Lexicon, word: Str) -> Bool {
+pub spec fn shows_best_split(answer: [u8], lexicon: Lexicon, word: Str, view: View) -> Bool {
   any chosen: List<Segment> {
     is_valid(chosen, lexicon, word)
-      and answer == written(chosen, lexicon)
+      and answer == written(chosen, lexicon, view)
       and every other: List<Segment> {
         if lexicon.search_misses_nothing() and is_valid(other, lexicon, word) {
           is_as_good_as(chosen, other)
@@ -89,10 +111,16 @@ pub spec fn shows_no_split(answer: [u8], lexicon: Lexicon, word: Str) -> Bool {
 }
 
 // Whether `answer` shows a split with fewer parts than any that `plain` allows.
-spec fn shows_fewer_parts(answer: [u8], full: Lexicon, plain: Lexicon, word: Str) -> Bool {
+spec fn shows_fewer_parts(
+  answer: [u8],
+  full: Lexicon,
+  plain: Lexicon,
+  word: Str,
+  view: View,
+) -> Bool {
   any chosen: List<Segment> {
     is_valid(chosen, full, word)
-      and answer == written(chosen, full)
+      and answer == written(chosen, full, view)
       and every other: List<Segment> {
         if is_valid(other, plain, word) { part_count(chosen) < part_count(other) }
       }
@@ -104,13 +132,14 @@ pub proof fn changes_only_save_parts(
   plain: Lexicon,
   full: Lexicon,
   word: Str,
+  view: View,
   before: [u8],
   after: [u8],
 ) {
   require full.is_extension_of(plain), plain.search_misses_nothing(), full.search_misses_nothing()
-  require shows_best_split(before, plain, word)
-  require shows_best_split(after, full, word) or shows_no_split(after, full, word)
-  claim after == before or shows_fewer_parts(after, full, plain, word)
+  require shows_best_split(before, plain, word, view)
+  require shows_best_split(after, full, word, view) or shows_no_split(after, full, word)
+  claim after == before or shows_fewer_parts(after, full, plain, word, view)
 
   prove every segments: List<Segment> {
     is_valid(segments, plain, word)
@@ -125,18 +154,39 @@ pub proof fn changes_only_save_parts(
           and is_valid(b, plain, word)
           and is_as_good_as(a, b)
           and is_as_good_as(b, a) {
-        written(a, plain) == written(b, full)
+        written(a, plain, view) == written(b, full, view)
       }
     }
   } by {
-    best_split_is_unique(a, b, plain, full, word)
+    best_split_is_unique(a, b, plain, full, word, view)
+  }
+}
+
+// Whether `answer` is one or more entries, letter for letter, with tabs between them.
+spec fn shows_only_entries(answer: [u8], dictionary: [Str]) -> Bool {
+  any shown: List<Text> {
+    shown.size > 0
+      and answer == shown.map(entry => entry.bytes).join("\t")
+      and every entry in shown { entry.size > 0 and dictionary.has(entry) }
   }
 }
 
 // Returns the best split, as in "Stadt + rat + (s) + wahl" or "Stadt\tRat\tWahl", or else the
 // marker and the word.
 pub fn describe(lexicon: Lexicon, word: Str, view: View = :segments) -> Text {
-  claim shows_best_split(result, lexicon, word) or shows_no_split(result, lexicon, word)
+  proved require view.suits(lexicon)
+  claim shows_best_split(result, lexicon, word, view) or shows_no_split(result, lexicon, word)
+
+  // The view has no say in which words are marked, or in which split is shown.
+  claim match split(lexicon, word) {
+    some(chosen) => result.bytes == written(chosen, lexicon, view)
+    none => result == "? {word}"
+  }
+
+  // An indexer is never handed anything but the dictionary's own entries, or a marked word.
+  claim if view is :entries(_) {
+    shows_only_entries(result, lexicon.dictionary) or shows_no_split(result, lexicon, word)
+  }
 
   // Whatever the lists hold, an answer can't be blank or put the lines after it out of step.
   claim result.size > 0
@@ -144,11 +194,8 @@ pub fn describe(lexicon: Lexicon, word: Str, view: View = :segments) -> Text {
 
   segments = split(lexicon, word) else return "{marker}{word}"
   match view {
-    :segments => segments.map(segment => segment.label(lexicon)).join(" + ")
-    :entries(spellings) => segments
-      .filter(segment => segment.kind.is_part)
-      .map(part => part.entry(lexicon, spellings))
-      .join("\t")
+    :segments => join_labels(segments, lexicon)
+    :entries(spellings) => join_entries(segments, lexicon, spellings)
   }
 }
 
@@ -187,6 +234,16 @@ fn split(lexicon: Lexicon, word: Str) -> List<Segment>? {
   segments
 }
 
+fn join_labels(segments: [Segment], lexicon: Lexicon) -> Text {
+  proved require every segment in segments { lexicon.lists(segment.kind, segment.text) }
+  claim result.bytes == written_as_segments(segments, lexicon)
+  claim if not spelling(segments).has('\n') and has_no_line_feed(lexicon.dictionary) {
+    not result.has('\n')
+  }
+
+  segments.map(segment => segment.label(lexicon)).join(" + ")
+}
+
 fn Segment.label(self, lexicon: Lexicon) -> Text {
   proved require lexicon.lists(@kind, @text)
 
@@ -198,9 +255,27 @@ fn Segment.label(self, lexicon: Lexicon) -> Text {
   }
 }
 
+fn join_entries(segments: [Segment], lexicon: Lexicon, spellings: Spellings) -> Text {
+  proved require every segment in segments { lexicon.lists(segment.kind, segment.text) }
+  proved require any segment in segments { is_part(segment) }
+  proved require spellings.dictionary == lexicon.dictionary
+  claim result.bytes == written_as_entries(segments, lexicon)
+  claim shows_only_entries(result, lexicon.dictionary) and result.size > 0
+  claim if has_no_line_feed(lexicon.dictionary) { not result.has('\n') }
+
+  parts = segments.filter(segment => segment.kind.is_part)
+  prove parts == segments.filter(segment => is_part(segment))
+  entries = parts.map(part => part.entry(lexicon, spellings))
+  prove entries.map(entry => entry.bytes) == parts.map(part => entry_of(part, lexicon).bytes)
+  entries.join("\t")
+}
+
 // Returns the dictionary's entry for a whole or shortened part.
 fn Segment.entry(self, lexicon: Lexicon, spellings: Spellings) -> Text {
   proved require @kind.is_part and lexicon.lists(@kind, @text)
+  proved require spellings.dictionary == lexicon.dictionary
+  claim result == entry_of(self, lexicon)
+  claim result.size > 0 and lexicon.dictionary.has(result)
 
   dropped = if @kind is :shortened { lexicon.dropped_from(@text) } else { "" }
   spellings.entry_for("{@text}{dropped}")

@@ -107,10 +107,11 @@ proof fn best_split_is_unique(
   plain: Lexicon,
   full: Lexicon,
   word: Str,
+  view: View,
 ) {
   require full.is_extension_of(plain), is_valid(a, plain, word), is_valid(b, plain, word)
   require is_as_good_as(a, b), is_as_good_as(b, a)
-  claim written(a, plain) == written(b, full)
+  claim written(a, plain, view) == written(b, full, view)
 
   preferences_fix_segments(a, b)
 }
