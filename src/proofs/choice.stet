@@ -148,7 +148,6 @@ proof fn no_tie_is_lost(
       no_tail_is_missed(tails, word_size, found, other[1..])
       prove chosen.size > 1
       prove tails.covers(other[0], tails.parts_from(other[0]), tails.changes_from(other[0]))
-      prove has_same_counts(chosen[1..], other[1..])
       no_tie_is_lost(tails, word_size, found, chosen[1..], other[1..])
       prove preferences(chosen) == [preference(chosen[0])] + preferences(chosen[1..])
       prove preferences(other) == [preference(other[0])] + preferences(other[1..])

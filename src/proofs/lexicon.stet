@@ -189,7 +189,6 @@ proof fn folding_keeps_count(text: [u8]) {
 
   forms.mapping_matches_utf8(:fold, text)
   each_folds_to_one(utf8_chars(text))
-  utf8_chars_size(text)
 }
 
 proof fn restores_when_folded(lexicon: Lexicon, text: [u8], item: Str) {
