@@ -21,23 +21,35 @@ A dictionary of base forms needs `--drop` and `--endings` too:
     Bau + firm[a] + {en}
     ? Häuser
 
+For an indexer, `--entries` shows just the dictionary's entries, with a tab between them:
+
+    $ printf 'Schulhof\nHilfsmittel\nHAUSTÜREN\nHäuser\n' |
+        out/decompound -d nouns.txt -l s --drop e,a --endings en,er --entries
+    Schule	Hof
+    Hilfe	Mittel
+    Haus	Tür
+    ? Häuser
+
 ## Using it
 
-    decompound --dictionary FILE [--dictionary FILE]... [--links LIST] [--drop LIST] [--endings LIST] [WORDS]
+    decompound --dictionary FILE [--dictionary FILE]... [--links LIST] [--drop LIST] [--endings LIST] [--entries] [WORDS]
 
 - `-d`, `--dictionary`: a UTF-8 file with one part on each line. Give it at least once. The entries of all the files make one dictionary, whatever their order.
 - `-l`, `--links`: the letter sequences that may join two parts, with commas between them. It can be repeated. There are none by default.
 - `--drop`: the letters that an entry may lose at its end, listed in the same way. Such a shortened part lacks just one item of the list, keeps at least three letters, and never ends the word. If several items would restore an entry, the first that you listed is shown, as you spelled it.
 - `--endings`: the letters that may follow the last part, listed in the same way. A word has one ending at most, and never after a link.
+- `--entries`: show each part as its dictionary entry, and nothing else of the split. It takes no value.
 - `WORDS`: a UTF-8 file with one word on each line. Without it, or with `-`, words are read from standard input and answered as they arrive.
 
-Each line gets one line back. Parts keep the word's own spelling, dropped letters follow their part in square brackets, links are in parentheses, an ending is in braces, and a word that can't be split is printed after `? `. Case is ignored in any alphabet, letter for letter and with no rules for a particular language, so "SS" doesn't match "ß", and Turkish "I" doesn't match "ı". If you need both "Fußball" and "FUSSBALL" split, add "Fuss" beside "Fuß" in the dictionary. A word that's in the dictionary itself comes back whole, as one part.
+Each line gets one line back. Without `--entries`, parts keep the word's own spelling, dropped letters follow their part in square brackets, links are in parentheses, an ending is in braces, and a word that can't be split is printed after `? `. Case is ignored in any alphabet, letter for letter and with no rules for a particular language, so "SS" doesn't match "ß", and Turkish "I" doesn't match "ı". If you need both "Fußball" and "FUSSBALL" split, add "Fuss" beside "Fuß" in the dictionary. A word that's in the dictionary itself comes back whole, as one part.
 
 Each shortened part is one change, and so is an ending. Changes only count between splits with equally few parts, so "Tagebuch" stays `Tag + (e) + buch` and doesn't become `Tage[n] + buch`. A part's length is that of its letters in the word. The two lists change a word's answer only if it was marked without them, or now has fewer parts.
 
 Letters that change inside a part, as from "Haus" to "Häuser", aren't handled. Nor does the tool know which entry really takes which ending, or drops which letters, so above it would also split "Hofen" as `Hof + {en}`.
 
-The lines of output aren't escaped, so they can be ambiguous if an entry, a link or an ending has a `+`, a parenthesis, a square bracket or a brace in it, or an entry begins with `?`. Then "A + B" may be one part or two, "(s)" a part or a link, "Schul[e]" a whole part or a shortened one, "{en}" a part or an ending, and "? A" a part or a marked word. Without such entries, links and endings, each line can be read in just one way.
+The lines of output aren't escaped, so without `--entries` they can be ambiguous if an entry, a link or an ending has a `+`, a parenthesis, a square bracket or a brace in it, or an entry begins with `?`. Then "A + B" may be one part or two, "(s)" a part or a link, "Schul[e]" a whole part or a shortened one, "{en}" a part or an ending, and "? A" a part or a marked word. Without such entries, links and endings, each line can be read in just one way.
+
+With `--entries`, the split is the same, but its line has one entry for each part, in the word's order, with a single tab between them. Each is spelled as the dictionary spells it, whatever the case of the word, and without its leading byte-order marks or the whitespace around it. A shortened part is shown as the entry that its dropped letters restore, and links and the ending are left out, so the line needn't spell the word. Of entries that differ only in case, the one that sorts first by Unicode code points is shown, so "Essen" and not "essen". Marked words, blank lines, messages and exit codes are the same as without the option. Nothing is escaped here either, so an entry with a tab inside it, or one that begins with `?`, can make a line ambiguous: it may look like two entries, or like a marked word.
 
 Byte-order marks at the very start of a line are dropped, in dictionaries and in words, so lists that each begin with one can be joined. A dictionary is refused if a line isn't UTF-8, or if an entry, without its leading marks and the whitespace around it, still holds a NUL, a CR or a byte-order mark. No word is split then, and the message names the file, its first such line and what was found:
 
@@ -47,7 +59,7 @@ That catches lines that end in CR alone, and most UTF-16. Other encodings aren't
 
 The exit code is 0 even if some words can't be split. It's 1 if a word isn't UTF-8: that line is reported and marked, and the rest are still split. It's 2 for a wrong option, a file that can't be read, a dictionary that's refused, or answers that can't be written. If the reader of a pipe goes away, as with `| head`, the tool ends quietly with 141.
 
-A dictionary of 400,000 parts takes a second or two to load and 350 to 850 MB of memory, depending on their length and alphabet. A million words then take six to ten seconds. A handful of items in `--drop` and `--endings` about doubles those times, and up to doubles the memory, depending on how many entries can be shortened. A word's time grows with the total length of all the parts found in it, so entries that overlap themselves, like a run of 400,000 "a"s, can make one huge word take seconds.
+A dictionary of 400,000 parts takes a second or two to load and 350 to 850 MB of memory, depending on their length and alphabet. A million words then take six to ten seconds. A handful of items in `--drop` and `--endings` about doubles those times, and up to doubles the memory, depending on how many entries can be shortened. `--entries` adds up to three seconds and about 50 MB. A word's time grows with the total length of all the parts found in it, so entries that overlap themselves, like a run of 400,000 "a"s, can make one huge word take seconds.
 
 ## What's proved
 These hold for every word and dictionary, and all lists of links, letters to drop and endings:
@@ -56,6 +68,9 @@ These hold for every word and dictionary, and all lists of links, letters to dro
 - Each link has a part on both sides. An ending comes straight after a part, and ends the word. A shortened part keeps at least three characters, and never ends the word.
 - Every part, with any dropped letters put back, is in the dictionary, and those letters, every link and any ending are on their lists, ignoring case. This rests on a check at run time: each match that the search reports is compared with what it was looking for, and a false one stops the tool.
 - The dropped letters that are shown are the first item of the list that restores an entry, spelled as it's listed.
+- With `--entries`, a split word's line has only entries of the dictionary, letter for letter and in the same case, with tabs between them.
+- With and without `--entries`, the same words are marked, and the entries are those of the same parts, in the same order. A shortened part's entry is the one that its dropped letters restore.
+- Of entries that differ only in case, `--entries` shows the one that sorts first, whatever their order.
 - Each line that's read gets one answer before the next is read, until the input ends or reading or writing fails. The answer is the one for that line, and has no line feed in it.
 - No word is split until every dictionary that's named has been read to its end. The entries that are used are just those on the lines that were read.
 - A dictionary's line is refused just if it isn't UTF-8, or its entry holds a NUL, a CR or a byte-order mark. No word is split then.
@@ -81,4 +96,4 @@ The proofs begin at the lists of dictionary files, links, letters to drop and en
 - Options, turning `--links`, `--drop` and `--endings` into their lists, cutting the dictionaries and the words into lines, and printing each answer with its line feed and nothing else.
 - Exit codes, including those for answers that can't be written and for a dictionary that's too large, and large inputs.
 
-Whole answers are also compared with a model that tries every split.
+Whole answers, with and without `--entries`, are also compared with a model that tries every split.
