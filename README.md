@@ -66,34 +66,34 @@ These hold for every word and dictionary, and all lists of links, letters to dro
 - An answer is either a split, or `? ` and the unchanged word. A word with no valid split is always marked.
 - A split's parts, links and ending, in order and without the dropped letters, spell exactly the word, and are written as shown above.
 - Each link has a part on both sides. An ending comes straight after a part, and ends the word. A shortened part keeps at least three characters, and never ends the word.
-- Every part, with any dropped letters put back, is in the dictionary, and those letters, every link and any ending are on their lists, ignoring case. This rests on a check at run time: each match that the search reports is compared with what it was looking for, and a false one stops the tool.
+- Every part, with any dropped letters put back, is in the dictionary, and those letters, every link and any ending are on their lists, ignoring case. This is checked on every word: if the search reports a match that isn't there, the tool stops.
 - The dropped letters that are shown are the first item of the list that restores an entry, spelled as it's listed.
 - With `--entries`, a split word's line has only entries of the dictionary, letter for letter and in the same case, with tabs between them.
 - With and without `--entries`, the same words are marked, and the entries are those of the same parts, in the same order. A shortened part's entry is the one that its dropped letters restore.
 - Of entries that differ only in case, `--entries` shows the one that sorts first, whatever their order.
 - Each line that's read gets one answer before the next is read, until the input ends or reading or writing fails. The answer is the one for that line, and has no line feed in it.
-- No word is split until every dictionary that's named has been read to its end. The entries that are used are just those on the lines that were read.
-- A dictionary's line is refused just if it isn't UTF-8, or its entry holds a NUL, a CR or a byte-order mark. No word is split then.
+- No word is split until every dictionary that's named has been read to its end. The splitting code is given every entry that was read, and no others.
+- A dictionary's line is refused if it isn't UTF-8, or if its entry holds a NUL, a CR or a byte-order mark, and for no other reason. No word is split then.
 - Byte-order marks at the start of a line of UTF-8 never change the word or the entry that's taken from it.
 - No index, offset or count in this program's own code goes out of range, unless the count of lines passes 2^63.
 
-These hold too, provided that the search in src/search.stet misses no match:
+The next four are proved only on the assumption that the search finds every part, link and ending that occurs in a word. The search is src/search.stet and the library multi_search, and that assumption is only tested.
 - A word is marked only if it has no valid split.
 - No valid split has fewer parts than the chosen one. None with as few has fewer changes, and none with as few of both has a longer first part.
-- Further ties go, from the left, to no link or the shorter one, and to the longer part.
+- If splits still tie, the first place where they differ decides: no link beats a link, a shorter link beats a longer one, and a longer part beats a shorter one.
 - `--drop` and `--endings` change a word's answer only if it was marked without them, or now has fewer parts.
 
-That search looks for the entries in the word, byte for byte, once case has been folded in both. It's done by the library multi_search, which has no proof for overlapping matches. Folding the case and shortening the entries before it, and mapping its matches back to the word, are proved to lose no part, link or ending.
-
-The proofs begin at the lists of dictionary files, links, letters to drop and endings, and at each line that has been read, and end where an answer is handed over to be printed. They take "case" and "whitespace" as Stet's unicode library defines them. They don't say that a word is answered in any given time, or that memory suffices.
+In all of these rules, the lists are the ones that the splitting code is given. That they're the ones you typed after `--links`, `--drop` and `--endings`, with or without `--entries`, is only tested. So are cutting the files into lines and printing the answers. "Case" and "whitespace" mean what Stet's unicode library says. Nothing is proved about time or memory.
 
 ## What's only tested
 - That the search misses no match. It's compared with trying each entry at each offset, for small and large sets of entries.
 - That each match is found only once, however often its entry is repeated.
 - Which letters differ only in case, and that text isn't normalized.
+- That a dictionary with no bad line is accepted, unless it's too large.
 - That several dictionaries give the very same answers as one with all their entries, in any order, even where splits tie.
 - That a refusal names the right file, the first bad line and what was found there.
-- Options, turning `--links`, `--drop` and `--endings` into their lists, cutting the dictionaries and the words into lines, and printing each answer with its line feed and nothing else.
+- Reading the options, and getting each list and the file of words to the splitting code.
+- Cutting the dictionaries and the words into lines, and printing each answer with its line feed and nothing else.
 - Exit codes, including those for answers that can't be written and for a dictionary that's too large, and large inputs.
 
 Whole answers, with and without `--entries`, are also compared with a model that tries every split.
