@@ -233,6 +233,36 @@ test "--entries picks among entries that differ only in case, whatever their ord
   })
 }
 
+test "an entry in capitals doesn't take over the ordinary one, whichever file comes first"
+    with scenarios {
+  with_tool(() => {
+    write_file("general.txt", "Haus\nTür\nBund\nLand\nmit\nArbeit\nSchule\n")
+    write_file("names.txt", "HAUS\nBUND\nMIT\nSCHULE\nEU\n")
+    files = each("-d general.txt -d names.txt", "-d names.txt -d general.txt")
+    expect_answers("{files} -l es,- --drop e --entries", [
+      ("Haus", "Haus"),
+      ("HAUSTÜR", "Haus\tTür"),
+      ("Bundesland", "Bund\tLand"),
+      ("mitarbeit", "mit\tArbeit"),
+      ("Schulhaus", "Schule\tHaus"),
+      ("eu-land", "EU\tLand"),
+    ])
+  })
+}
+
+test "--entries prefers a lowercase letter in any alphabet, and then the first by code points"
+    with scenarios {
+  with_tool(() => {
+    write_file("d.txt", "essen\nESSEN\nEssen\nAbend\nIPHONE\niphone\niPhone\nÖL\nöl\nМИР\nмир\n")
+    expect_answers("-d d.txt --entries", [
+      ("abendessen", "Abend\tEssen"),
+      ("IPHONE", "iPhone"),
+      ("Öl", "öl"),
+      ("Мир", "мир"),
+    ])
+  })
+}
+
 test "--entries escapes nothing" with scenarios {
   with_tool(() => {
     write_file("parts", "A\tB\n? C\n(D)\n")
