@@ -8,6 +8,18 @@ pub type Spellings {
 }
   claim has_spellings_of(@by_folded, @dictionary)
 
+// "ª" and "ʰ" don't count, since they stay as they are in a word that's written in capitals.
+spec fn has_lowercase_letter(entry: Str) -> Bool {
+  any letter in entry.chars { unicode.category(letter) is :lowercase_letter }
+}
+
+// Whether `entry` has no lowercase letter, though the dictionary also spells it with one.
+pub spec fn hides_ordinary_spelling(entry: Str, dictionary: [Str]) -> Bool {
+  not has_lowercase_letter(entry) and any other in dictionary {
+    unicode.folded(other) == unicode.folded(entry) and has_lowercase_letter(other)
+  }
+}
+
 // Of the entries that are `text` in any case, the one that sorts first.
 pub spec fn spelling_of(text: [u8], dictionary: [Str]) -> Str? {
   dictionary.first_where(entry => is_spelling_of(entry, text, dictionary))
@@ -50,6 +62,7 @@ pub fn Spellings.entry_for(self, text: Str) -> Str {
   proved require any entry in @dictionary { unicode.folded(entry) == unicode.folded(text) }
   claim spelling_of(text, @dictionary) == some(result)
   claim @dictionary.has(result) and unicode.folded(result) == unicode.folded(text)
+  claim not hides_ordinary_spelling(result, @dictionary)
 
   @by_folded[unicode.fold_simple(text)]
 }

@@ -3,7 +3,7 @@ part proofs/splitter
 
 import ./choice { Piece }
 import ./lexicon { Lexicon, has_no_line_feed }
-import ./spellings { Spellings, spelling_of }
+import ./spellings { Spellings, hides_ordinary_spelling, spelling_of }
 
 // What's printed before a word that can't be split.
 pub const marker: Str = "? "
@@ -162,12 +162,15 @@ pub proof fn changes_only_save_parts(
   }
 }
 
-// Whether `answer` is one or more entries, letter for letter, with tabs between them.
+// Whether `answer` is one or more entries, letter for letter, with tabs between them, and none is
+// in capitals if the dictionary has an ordinary spelling of it.
 spec fn shows_only_entries(answer: [u8], dictionary: [Str]) -> Bool {
   any shown: List<Text> {
     shown.size > 0
       and answer == shown.map(entry => entry.bytes).join("\t")
-      and every entry in shown { entry.size > 0 and dictionary.has(entry) }
+      and every entry in shown {
+        entry.size > 0 and dictionary.has(entry) and not hides_ordinary_spelling(entry, dictionary)
+      }
   }
 }
 
@@ -276,6 +279,7 @@ fn Segment.entry(self, lexicon: Lexicon, spellings: Spellings) -> Text {
   proved require spellings.dictionary == lexicon.dictionary
   claim result == entry_of(self, lexicon)
   claim result.size > 0 and lexicon.dictionary.has(result)
+  claim not hides_ordinary_spelling(result, lexicon.dictionary)
 
   dropped = if @kind is :shortened { lexicon.dropped_from(@text) } else { "" }
   spellings.entry_for("{@text}{dropped}")
