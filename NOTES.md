@@ -1,7 +1,7 @@
 # Notes
 
 ## Open questions about the spec
-- Which entry should `--entries` show if several differ only in case, like "Essen" and "essen"? The ticket doesn't say. The first one listed would break rule 8, and the ticket says that the word's case doesn't matter. So for now it's the one that sorts first by Unicode code points, which is "Essen", even for the word "essen". That also puts "HAUS" before "Haus".
+None.
 
 ## Rules that must always hold
 1. The parts, the links and any ending, in order and without the dropped letters, spell exactly my word. With `--entries` that's still true of the split, but its line needn't spell the word.
@@ -19,6 +19,7 @@
 13. `--drop` and `--endings` change a word's answer only if it was marked without them, or now has fewer parts.
 14. Everything that `--entries` shows for a split word is an entry of my dictionary, letter for letter and in the same case.
 15. With and without `--entries`, the same words are marked, and the entries are those of the same parts, in the same order.
+16. `--entries` shows an entry with no lowercase letter only if my dictionaries have no spelling of it that has one.
 
 ## Other rules
 - The items of `--drop` and `--endings` are read as links are, so what's said here of a link's whitespace, marks, commas and encoding goes for them too. Blank or repeated ones are ignored.
@@ -30,6 +31,7 @@
 - If several things are wrong with the dictionaries, only the first is reported: the first file in the order given, its first bad line, and the first NUL, CR or mark in that entry. A line that isn't UTF-8 is reported as that, whatever else it holds.
 - A dictionary whose search tables would take over 4 GB is refused before any word is split. That counts all of its files together, so the message names them all. The tables for shortened parts come on top of that, and don't count toward it, so `--drop` gets no dictionary refused.
 - Case is compared by Unicode's simple folding, so "Maße" and "Masse" stay apart.
+- A lowercase letter is one in Unicode's category Ll, so "ª" and "ⅷ" don't count. "ß" does, so `--entries` shows "STRAßE" if it's listed beside "Straße".
 - If splits also tie on the first part, the one with the fewest linking letters after that part wins, and the rest of the word is chosen by the same rules. The order of the entries, the links and the endings never matters, and that of `--drop` only decides which dropped letters are shown.
 - Text isn't normalized: "ü" doesn't match "u" followed by a combining mark.
 - An entry may be both a part and a link. Where it stands between two parts it's a link, since that makes fewer parts. Likewise, an entry that's also an ending is an ending after the last part.

@@ -49,7 +49,9 @@ Letters that change inside a part, as from "Haus" to "Häuser", aren't handled. 
 
 The lines of output aren't escaped, so without `--entries` they can be ambiguous if an entry, a link or an ending has a `+`, a parenthesis, a square bracket or a brace in it, or an entry begins with `?`. Then "A + B" may be one part or two, "(s)" a part or a link, "Schul[e]" a whole part or a shortened one, "{en}" a part or an ending, and "? A" a part or a marked word. Without such entries, links and endings, each line can be read in just one way.
 
-With `--entries`, the split is the same, but its line has one entry for each part, in the word's order, with a single tab between them. Each is spelled as the dictionary spells it, whatever the case of the word, and without its leading byte-order marks or the whitespace around it. A shortened part is shown as the entry that its dropped letters restore, and links and the ending are left out, so the line needn't spell the word. Of entries that differ only in case, the one that sorts first by Unicode code points is shown, so "Essen" and not "essen". Marked words, blank lines, messages and exit codes are the same as without the option. Nothing is escaped here either, so an entry with a tab inside it, or one that begins with `?`, can make a line ambiguous: it may look like two entries, or like a marked word.
+With `--entries`, the split is the same, but its line has one entry for each part, in the word's order, with a single tab between them. Each is spelled as the dictionary spells it, whatever the case of the word, and without its leading byte-order marks or the whitespace around it. A shortened part is shown as the entry that its dropped letters restore, and links and the ending are left out, so the line needn't spell the word. Marked words, blank lines, messages and exit codes are the same as without the option. Nothing is escaped here either, so an entry with a tab inside it, or one that begins with `?`, can make a line ambiguous: it may look like two entries, or like a marked word.
+
+Of entries that differ only in case, one that has a lowercase letter, in any alphabet, beats one that has none. Otherwise the one that sorts first by Unicode code points is shown. So "Essen" beats both "ESSEN" and "essen", and "mit" beats "MIT". An entry that's only listed in capitals, like "EU", is shown that way. The word's own case has no say, and the tool can't know which entry was meant: with both listed, the verb "essen" is shown as "Essen", and the name "MIT" as "mit".
 
 Byte-order marks at the very start of a line are dropped, in dictionaries and in words, so lists that each begin with one can be joined. A dictionary is refused if a line isn't UTF-8, or if an entry, without its leading marks and the whitespace around it, still holds a NUL, a CR or a byte-order mark. No word is split then, and the message names the file, its first such line and what was found:
 
@@ -70,7 +72,7 @@ These hold for every word and dictionary, and all lists of links, letters to dro
 - The dropped letters that are shown are the first item of the list that restores an entry, spelled as it's listed.
 - With `--entries`, a split word's line has only entries of the dictionary, letter for letter and in the same case, with tabs between them.
 - With and without `--entries`, the same words are marked, and the entries are those of the same parts, in the same order. A shortened part's entry is the one that its dropped letters restore.
-- Of entries that differ only in case, `--entries` shows the one that sorts first, whatever their order.
+- `--entries` shows an entry with no lowercase letter only if the dictionary has no spelling of it that has one. Of the spellings that this leaves, it shows the one that sorts first, whatever their order.
 - Each line that's read gets one answer before the next is read, until the input ends or reading or writing fails. The answer is the one for that line, and has no line feed in it.
 - No word is split until every dictionary that's named has been read to its end. The splitting code is given every entry that was read, and no others.
 - A dictionary's line is refused if it isn't UTF-8, or if its entry holds a NUL, a CR or a byte-order mark, and for no other reason. No word is split then.
@@ -83,12 +85,12 @@ The next four are proved only on the assumption that the search finds every part
 - If splits still tie, the first place where they differ decides: no link beats a link, a shorter link beats a longer one, and a longer part beats a shorter one.
 - `--drop` and `--endings` change a word's answer only if it was marked without them, or now has fewer parts.
 
-In all of these rules, the lists are the ones that the splitting code is given. That they're the ones you typed after `--links`, `--drop` and `--endings`, with or without `--entries`, is only tested. So are cutting the files into lines and printing the answers. "Case" and "whitespace" mean what Stet's unicode library says. Nothing is proved about time or memory.
+In all of these rules, the lists are the ones that the splitting code is given. That they're the ones you typed after `--links`, `--drop` and `--endings`, with or without `--entries`, is only tested. So are cutting the files into lines and printing the answers. "Case", "lowercase letter" and "whitespace" mean what Stet's unicode library says. Nothing is proved about time or memory.
 
 ## What's only tested
 - That the search misses no match. It's compared with trying each entry at each offset, for small and large sets of entries.
 - That each match is found only once, however often its entry is repeated.
-- Which letters differ only in case, and that text isn't normalized.
+- Which letters differ only in case, which are lowercase, and that text isn't normalized.
 - That a dictionary with no bad line is accepted, unless it's too large.
 - That several dictionaries give the very same answers as one with all their entries, in any order, even where splits tie.
 - That a refusal names the right file, the first bad line and what was found there.

@@ -10,6 +10,7 @@ pub type Spellings {
 
 // "ª" and "ʰ" don't count, since they stay as they are in a word that's written in capitals.
 spec fn has_lowercase_letter(entry: Str) -> Bool {
+  if entry.size > Size.max_items() { return false }  // Only a proof's text can be that long.
   any letter in entry.chars { unicode.category(letter) is :lowercase_letter }
 }
 
@@ -20,28 +21,42 @@ pub spec fn hides_ordinary_spelling(entry: Str, dictionary: [Str]) -> Bool {
   }
 }
 
-// Of the entries that are `text` in any case, the one that sorts first.
+// A spelling with a lowercase letter beats one with none, and otherwise the first by code points.
+spec fn is_as_good_as(entry: Str, other: Str) -> Bool {
+  if has_lowercase_letter(entry) == has_lowercase_letter(other) { return entry <= other }
+  has_lowercase_letter(entry)
+}
+
+// Of the entries that are `text` in any case, the one that no other beats.
 pub spec fn spelling_of(text: [u8], dictionary: [Str]) -> Str? {
   dictionary.first_where(entry => is_spelling_of(entry, text, dictionary))
 }
 
 spec fn is_spelling_of(entry: Str, text: [u8], dictionary: [Str]) -> Bool {
   unicode.folded(entry) == unicode.folded(text) and every other in dictionary {
-    if unicode.folded(other) == unicode.folded(text) { entry <= other }
+    if unicode.folded(other) == unicode.folded(text) { is_as_good_as(entry, other) }
   }
 }
 
-// Whether `by_folded` has just entries under their folded text, and for each entry, one that sorts
-// no later.
+// Whether `by_folded` has just entries under their folded text, and for each entry, one that's as
+// good.
 spec fn has_spellings_of(by_folded: Map<Text, Text>, entries: [Str]) -> Bool {
   (every folded, kept in by_folded { entries.has(kept) and folded.bytes == unicode.folded(kept) })
     and every entry in entries {
-      any folded, kept in by_folded { folded.bytes == unicode.folded(entry) and kept <= entry }
+      any folded, kept in by_folded {
+        folded.bytes == unicode.folded(entry) and is_as_good_as(kept, entry)
+      }
     }
 }
 
-// Whitespace around an entry is dropped. Of the entries that differ only in case, the one that
-// sorts first is kept, so that the order of the dictionaries never changes an answer.
+// The lower of two ranks is the better spelling.
+fn rank(entry: Str) -> (Bool, Str) {
+  lacks_lowercase = entry.chars.all(letter => unicode.category(letter) is not :lowercase_letter)
+  (lacks_lowercase, entry)
+}
+
+// Whitespace around an entry is dropped. Of the entries that differ only in case, the one with the
+// lowest rank is kept, so that the order of the dictionaries never changes an answer.
 pub fn Spellings.new(entries: [Text]) -> Spellings {
   claim result.dictionary == entries.map(entry => unicode.trim(entry))
 
@@ -51,7 +66,7 @@ pub fn Spellings.new(entries: [Text]) -> Spellings {
     invariant has_spellings_of(by_folded, dictionary[..at])
 
     folded = unicode.fold_simple(entry)
-    if by_folded.get(folded) is some(kept) and kept <= entry { continue }
+    if by_folded.get(folded) is some(kept) and rank(kept) <= rank(entry) { continue }
     by_folded[folded] = entry
   }
 

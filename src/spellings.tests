@@ -7,10 +7,29 @@ test "an entry is spelled as the dictionary spells it, whatever case it's asked 
   expect spellings.entry_for("new york") == "New York"
 }
 
-test "of entries that differ only in case, the first by code points is kept, in either order" {
-  (first, second) = each(("Essen", "essen"), ("HAUS", "Haus"), ("Maß", "Maẞ"), ("k", "\u{212a}"))
-  expect Spellings([first, second]).entry_for(each(first, second)) == first
-  expect Spellings([second, first]).entry_for(each(first, second)) == first
+fn expect_to_beat(winner: Str, loser: Str) {
+  for text in [winner, loser] {
+    expect Spellings([winner, loser]).entry_for(text) == winner
+    expect Spellings([loser, winner]).entry_for(text) == winner
+  }
+}
+
+test "a spelling with a lowercase letter, in any alphabet, beats one with none" {
+  expect_to_beat("Haus", "HAUS")
+  expect_to_beat("mit", "MIT")
+  expect_to_beat("ΟΔΟς", "ΟΔΟΣ")
+  expect_to_beat("𐐨", "𐐀")
+  expect_to_beat("ǆ", "ǅ")
+  expect_to_beat("MªJosé", "MªJOSÉ")
+  expect_to_beat("k", "\u{212a}")
+}
+
+test "otherwise the first by code points is kept, in either order" {
+  expect_to_beat("Essen", "essen")
+  expect_to_beat("Maß", "Maẞ")
+  expect_to_beat("STRAßE", "Straße")
+  expect_to_beat("K", "\u{212a}")
+  expect_to_beat("Ⅷ", "ⅷ")
 }
 
 test "entries that differ in more than case stay apart" {

@@ -233,7 +233,9 @@ fn modeled_entries(word: [(Letter, Bool)], lists: Lists, dictionary: [Spelled]) 
     var letters = word[from..from + step.size].map(((letter, _)) => letter)
     if step.dropped is some(item) { letters.extend(lists.drops[item]) }
     candidates = dictionary.filter(entry => entry.letters == letters).map(entry => entry.text)
-    shown.push(candidates.sorted_by(text => text.char_list())[0])
+    ordinary = candidates.filter(text => text != in_capitals(letters))
+    preferred = if ordinary.is_empty() { candidates } else { ordinary }
+    shown.push(preferred.sorted_by(text => text.char_list())[0])
     from += step.size + step.gap
   }
 
