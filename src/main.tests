@@ -44,6 +44,37 @@ test "links are listed with commas, or by repeating the option" with scenarios {
   })
 }
 
+fn refusing_equals_sign() -> CommandResult {
+  refusing(
+    "--links: the list can't begin with =. Write --links=s,en or -l s,en. "
+      + "To list = as a link, put it after a comma, as in -l ,= (see --help)"
+  )
+}
+
+test "a list of links that begins with = is refused" with scenarios {
+  with_tool(() => {
+    expect run_command("-d parts -l=s,en", input: "Stadtratswahl\n") == refusing_equals_sign()
+    expect run_command("-d parts -l en -l=-,s", input: "Stadt-rat\n") == refusing_equals_sign()
+  })
+}
+
+test "a list of links may be joined to its option, and have = after a comma" with scenarios {
+  with_tool(() => {
+    expect_answers("-d parts --links=-,s -l ,= -len", [
+      ("Stadt-ratswahl", "Stadt + (-) + rat + (s) + wahl"),
+      ("Stadt=Rat", "Stadt + (=) + Rat"),
+      ("Wahlenrat", "Wahl + (en) + rat"),
+    ])
+  })
+}
+
+test "--drop and --endings may begin with =" with scenarios {
+  with_tool(() => {
+    write_file("parts", "Bau=e\nRat\n")
+    expect_answers("-d parts --drop==e --endings =n", [("Baurat=n", "Bau[=e] + rat + \{=n}")])
+  })
+}
+
 test "an ending may follow the last part, and is printed in braces" with scenarios {
   with_tool(() => {
     write_file("parts", "Haus\nTür\nReis\nFeld\ner\nEi\n")
