@@ -68,6 +68,31 @@ test "a list of links may be joined to its option, and have = after a comma" wit
   })
 }
 
+table ListSymbol | text: Str {
+  letter         | "s"
+  equals_sign    | "="
+  comma          | ","
+  space          | " "
+}
+
+type TypedList = List<ListSymbol> where 1 <= it.size <= 4
+
+test "however a list of links is attached, each link joins parts, or else no word is split" (
+  typed: TypedList,
+) with scenarios {
+  list = typed.map(symbol => symbol.text).join("")
+  links = list.split(',').map(item => item.trim()).filter(link => not link.is_empty())
+  input = links.map(link => "Stadt{link}rat\n").join("")
+  joined = printing(links.map(link => "Stadt + ({link}) + rat\n").join(""))
+  with_tool(() => {
+    for option in ["-l ", "-l", "-l=", "--links ", "--links="] {
+      is_refused = option == "-l=" or typed[0] is :equals_sign
+      expect run_command("-d parts {option}'{list}'", input)
+        == if is_refused { refusing_equals_sign() } else { joined }
+    }
+  })
+}
+
 test "--drop and --endings may begin with =" with scenarios {
   with_tool(() => {
     write_file("parts", "Bau=e\nRat\n")
