@@ -22,7 +22,7 @@ None.
 16. `--entries` shows an entry with no lowercase letter only if my dictionaries have no spelling of it that has one.
 
 ## Other rules
-- The items of `--drop` and `--endings` are read as links are, so what's said here of a link's whitespace, marks, commas and encoding goes for them too. Blank or repeated ones are ignored.
+- The items of `--drop` and `--endings` are read as links are, so what's said here of a link's whitespace, marks, commas and encoding goes for them too. But those two lists may begin with "=". Blank or repeated ones are ignored.
 - Whitespace around a word, a part or a link is dropped. Whitespace inside one counts as a letter, except that a part can't hold a CR.
 - Blank or repeated parts and links are ignored, and a blank line of words gets a blank line back.
 - Byte-order marks at the very start of a line are dropped before the whitespace is, in dictionaries and in words. A line with nothing else on it is blank. Elsewhere in a word, and anywhere in a link, a mark counts as a letter.

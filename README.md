@@ -35,7 +35,7 @@ For an indexer, `--entries` shows just the dictionary's entries, with a tab betw
     decompound --dictionary FILE [--dictionary FILE]... [--links LIST] [--drop LIST] [--endings LIST] [--entries] [WORDS]
 
 - `-d`, `--dictionary`: a UTF-8 file with one part on each line. Give it at least once. The entries of all the files make one dictionary, whatever their order.
-- `-l`, `--links`: the letter sequences that may join two parts, with commas between them. It can be repeated. There are none by default.
+- `-l`, `--links`: the letter sequences that may join two parts, with commas between them. It can be repeated. There are none by default. A list that begins with `=` is refused, so write `-l s,en`, `-ls,en` or `--links=s,en`, and not `-l=s,en`. `=` can still be a link after a comma, as in `-l s,=` or `-l ,=`.
 - `--drop`: the letters that an entry may lose at its end, listed in the same way. Such a shortened part lacks just one item of the list, keeps at least three letters, and never ends the word. If several items would restore an entry, the first that you listed is shown, as you spelled it.
 - `--endings`: the letters that may follow the last part, listed in the same way. A word has one ending at most, and never after a link.
 - `--entries`: show each part as its dictionary entry, and nothing else of the split. It takes no value.
@@ -94,7 +94,7 @@ In all of these rules, the lists are the ones that the splitting code is given. 
 - That a dictionary with no bad line is accepted, unless it's too large.
 - That several dictionaries give the very same answers as one with all their entries, in any order, even where splits tie.
 - That a refusal names the right file, the first bad line and what was found there.
-- Reading the options, and getting each list and the file of words to the splitting code.
+- Reading the options, refusing a list of links that begins with `=`, and getting each list and the file of words to the splitting code.
 - Cutting the dictionaries and the words into lines, and printing each answer with its line feed and nothing else.
 - Exit codes, including those for answers that can't be written and for a dictionary that's too large, and large inputs.
 

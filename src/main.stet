@@ -15,10 +15,15 @@ import ./search
 import ./spellings { Spellings }
 import ./splitter { View }
 
+// `-l=s,en` has the value "=s,en", which would silently lose the link "s".
+type LinkList = Text
+  where not it.starts_with("="),
+    "the list can't begin with =. Write --links=s,en or -l s,en. To list = as a link, put it after a comma, as in -l ,="
+
 // Splits compound words into the fewest dictionary parts.
 data Options {
   dictionaries: List<cli.File>,  // the parts, one on each line (required)
-  links: List<Text>,             // letters that may join two parts, with commas between, as in s,en
+  links: List<LinkList>,         // letters that may join two parts, with commas between, as in s,en
   drops: List<Text>,             // letters that a part may lose at its end, as in e,en
   endings: List<Text>,           // letters that may follow the last part, as in n,en,er
   shows_entries: Bool,           // show just each part's dictionary entry, with tabs between

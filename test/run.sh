@@ -58,6 +58,11 @@ expect_exit 2 "$PROGRAM" -d parts -l "$(printf 's,\344')" words
 expect_text err "decompound: --links isn't UTF-8"
 cmp /dev/null out
 
+# So is a list of links that begins with "=".
+expect_exit 2 "$PROGRAM" -d parts -l=s,en words
+expect_text err '--links=s,en'
+cmp /dev/null out
+
 # Stet stands for that byte by U+10FEE4, which is still a letter like any other.
 letter=$(printf '\364\217\273\244')
 echo "Stadt${letter}rat" | expect_exit 0 "$PROGRAM" -d parts -l "$letter"
