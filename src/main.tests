@@ -553,6 +553,35 @@ test "a dictionary that's joined in the middle of a line is refused there" with 
   })
 }
 
+test "a dictionary with a column after a tab is refused" with scenarios {
+  with_tool(() => {
+    write_file("counts.txt", "Bad\t\nPark\t12\nHaus\t5\n")
+    expect run_command("-d parts -d counts.txt", input: "Stadtrat\nStadtpark\n")
+      == refusing("\"counts.txt\": line 2 of the dictionary has a tab in its entry")
+  })
+}
+
+test "tabs around an entry are dropped, and no other column is guessed at" with scenarios {
+  with_tool(() => {
+    write_file("d.txt", "\tStadt\t\r\nRat \t\n\t\nNew York\nkm/h\nGrenze\nWahl/N\n")
+    expect_answers("-d d.txt -l -", [
+      ("Stadtrat", "Stadt + rat"),
+      ("Stadt\trat", "? Stadt\trat"),
+      ("New York-Stadt", "New York + (-) + Stadt"),
+      ("km/h-Grenze", "km/h + (-) + Grenze"),
+      ("Stadtwahl", "? Stadtwahl"),
+    ])
+  })
+}
+
+test "the three lists aren't refused for a tab, and --entries shows none of theirs" with scenarios {
+  with_tool(() => {
+    command = "-d parts -l 's\ts' --drop 'e\te' --endings 'n\tn'"
+    expect_answers(command, [("Stadts\tsratn\tn", "Stadt + (s\ts) + rat + \{n\tn}")])
+    expect_answers("{command} --entries", [("Stadts\tsratn\tn", "Stadt\tRat")])
+  })
+}
+
 // What a dictionary's lines are made of, and what a refusal says if one is inside an entry.
 table Symbol | bytes: [u8] | complaint: Str? {
   letter     | "a"         | none
