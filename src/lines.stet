@@ -51,6 +51,7 @@ pub spec fn lists_entry(line: [u8], entry: Str) -> Bool {
 pub fn entry(line: [u8]) -> Str {
   claim if succeeds { lists_entry(line, result) }
   claim if succeeds and not line.has('\n') { not result.has('\n') }
+  claim if succeeds { not result.has('\t') }
   claim if fails {
     every other: Text { not lists_entry(line, other) }
   }

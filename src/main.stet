@@ -13,7 +13,7 @@ import ./lexicon { Lexicon, has_no_line_feed }
 import ./lines
 import ./search
 import ./spellings { Spellings }
-import ./splitter { View }
+import ./splitter { View, has_no_tab }
 
 // `-l=s,en` has the value "=s,en", which would silently lose the link "s".
 type LinkList = Text
@@ -61,9 +61,10 @@ fn read_dictionary(path: Path) -> List<Text> {
     }
   }
 
-  // No entry has a line feed, which dropped letters could otherwise bring into an answer.
+  // No entry has a line feed, which dropped letters could otherwise bring into an answer, or a
+  // tab, which `--entries` puts between entries.
   claim if succeeds {
-    every entry in result { not entry.has('\n') }
+    every entry in result { not entry.has('\n') and not entry.has('\t') }
   }
 
   // It gives up just on a failed read or a damaged line, and has no other way to use up the file.
@@ -94,7 +95,7 @@ fn read_dictionaries(files: [cli.File]) -> List<Text> {
   }
 
   claim if succeeds {
-    every entry in result { not entry.has('\n') }
+    every entry in result { not entry.has('\n') and not entry.has('\t') }
   }
 
   claim fails == (read_dictionary failed _)
@@ -126,8 +127,9 @@ spec fn is_answer_to(line: [u8], answer: [u8], lexicon: Lexicon, view: View) -> 
   text = line.utf8() else return answer == "? ".bytes + line
   word = unicode.trim(lines.after_marks(text))
   if word.is_empty() { return answer.size == 0 }
+  if splitter.shows_no_split(answer, lexicon, word) { return true }
   splitter.shows_best_split(answer, lexicon, word, view)
-    or splitter.shows_no_split(answer, lexicon, word)
+    and if view is :entries(_) { splitter.cuts_into_entries(answer, lexicon.dictionary) }
 }
 
 // Claims can't name a callback's calls, so all output has to go through here.
@@ -143,7 +145,8 @@ fn split_lines(
   edit input: io.Reader,
   print: fn([u8]) fails io.Error,
 ) -> Bool {
-  proved require has_no_line_feed(lexicon.dictionary) and view.suits(lexicon)
+  proved require has_no_line_feed(lexicon.dictionary) and has_no_tab(lexicon.dictionary)
+  proved require view.suits(lexicon)
   claim before print_line(answer, _) {
     last io.Reader.read_line returned some(line) and is_answer_to(line, answer, lexicon, view)
   }

@@ -586,6 +586,7 @@ test "the three lists aren't refused for a tab, and --entries shows none of thei
 table Symbol | bytes: [u8] | complaint: Str? {
   letter     | "a"         | none
   space      | " "         | none
+  tab        | "\t"        | "has a tab in its entry"
   cr         | "\r"        | "has a CR in its entry"
   mark       | "\u{feff}"  | "has a byte-order mark in its entry"
   nul        | [0]         | "has a NUL in its entry"
@@ -600,8 +601,8 @@ fn spelled(symbols: [Symbol]) -> List<u8> { symbols.flat_map(symbol => symbol.by
 fn modeled_entry(line: [Symbol]) -> List<Symbol> {
   var entry = copy line
   while entry.first() is some(:mark) { entry.remove(0) }
-  while entry.first() is some(:space | :cr) { entry.remove(0) }
-  while entry.last() is some(:space | :cr) { _ = entry.pop() }
+  while entry.first() is some(:space | :tab | :cr) { entry.remove(0) }
+  while entry.last() is some(:space | :tab | :cr) { _ = entry.pop() }
   entry
 }
 

@@ -174,6 +174,17 @@ spec fn shows_only_entries(answer: [u8], dictionary: [Str]) -> Bool {
   }
 }
 
+pub spec fn has_no_tab(entries: [Str]) -> Bool {
+  every entry in entries { not entry.has('\t') }
+}
+
+// Whether an indexer that cuts `answer` at every tab gets only whole entries.
+pub spec fn cuts_into_entries(answer: [u8], dictionary: [Str]) -> Bool {
+  every field in answer.parts('\t') {
+    field.size > 0 and any entry in dictionary { entry.bytes == field }
+  }
+}
+
 // Returns the best split, as in "Stadt + rat + (s) + wahl" or "Stadt\tRat\tWahl", or else the
 // marker and the word.
 pub fn describe(lexicon: Lexicon, word: Str, view: View = :segments) -> Text {
@@ -189,6 +200,10 @@ pub fn describe(lexicon: Lexicon, word: Str, view: View = :segments) -> Text {
   // An indexer is never handed anything but the dictionary's own entries, or a marked word.
   claim if view is :entries(_) {
     shows_only_entries(result, lexicon.dictionary) or shows_no_split(result, lexicon, word)
+  }
+
+  claim if view is :entries(_) and has_no_tab(lexicon.dictionary) {
+    cuts_into_entries(result, lexicon.dictionary) or shows_no_split(result, lexicon, word)
   }
 
   // Whatever the lists hold, an answer can't be blank or put the lines after it out of step.
@@ -264,6 +279,7 @@ fn join_entries(segments: [Segment], lexicon: Lexicon, spellings: Spellings) -> 
   proved require spellings.dictionary == lexicon.dictionary
   claim result.bytes == written_as_entries(segments, lexicon)
   claim shows_only_entries(result, lexicon.dictionary) and result.size > 0
+  claim if has_no_tab(lexicon.dictionary) { cuts_into_entries(result, lexicon.dictionary) }
   claim if has_no_line_feed(lexicon.dictionary) { not result.has('\n') }
 
   parts = segments.filter(segment => segment.kind.is_part)
