@@ -20,15 +20,16 @@ None.
 14. Everything that `--entries` shows for a split word is an entry of my dictionary, letter for letter and in the same case.
 15. With and without `--entries`, the same words are marked, and the entries are those of the same parts, in the same order.
 16. `--entries` shows an entry with no lowercase letter only if my dictionaries have no spelling of it that has one.
+17. With `--entries`, each tab in a split word's line stands between two whole entries.
 
 ## Other rules
 - The items of `--drop` and `--endings` are read as links are, so what's said here of a link's whitespace, marks, commas and encoding goes for them too. But those two lists may begin with "=". Blank or repeated ones are ignored.
-- Whitespace around a word, a part or a link is dropped. Whitespace inside one counts as a letter, except that a part can't hold a CR.
+- Whitespace around a word, a part or a link is dropped. Whitespace inside one counts as a letter, except that a part can't hold a tab or a CR.
 - Blank or repeated parts and links are ignored, and a blank line of words gets a blank line back.
 - Byte-order marks at the very start of a line are dropped before the whitespace is, in dictionaries and in words. A line with nothing else on it is blank. Elsewhere in a word, and anywhere in a link, a mark counts as a letter.
 - A line of words that isn't UTF-8 comes back with its whitespace and its marks, except for one mark at the very start of the input.
 - Lines may end with LF or CR LF. A file's last line needs no line ending. Output lines end with LF.
-- If several things are wrong with the dictionaries, only the first is reported: the first file in the order given, its first bad line, and the first NUL, CR or mark in that entry. A line that isn't UTF-8 is reported as that, whatever else it holds.
+- If several things are wrong with the dictionaries, only the first is reported: the first file in the order given, its first bad line, and the first NUL, tab, CR or mark in that entry. A line that isn't UTF-8 is reported as that, whatever else it holds.
 - A dictionary whose search tables would take over 4 GB is refused before any word is split. That counts all of its files together, so the message names them all. The tables for shortened parts come on top of that, and don't count toward it, so `--drop` gets no dictionary refused.
 - Case is compared by Unicode's simple folding, so "Maße" and "Masse" stay apart.
 - A lowercase letter is one in Unicode's category Ll, so "ª" and "ⅷ" don't count. "ß" does, so `--entries` shows "STRAßE" if it's listed beside "Straße".

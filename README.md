@@ -49,15 +49,17 @@ Letters that change inside a part, as from "Haus" to "Häuser", aren't handled. 
 
 The lines of output aren't escaped, so without `--entries` they can be ambiguous if an entry, a link or an ending has a `+`, a parenthesis, a square bracket or a brace in it, or an entry begins with `?`. Then "A + B" may be one part or two, "(s)" a part or a link, "Schul[e]" a whole part or a shortened one, "{en}" a part or an ending, and "? A" a part or a marked word. Without such entries, links and endings, each line can be read in just one way.
 
-With `--entries`, the split is the same, but its line has one entry for each part, in the word's order, with a single tab between them. Each is spelled as the dictionary spells it, whatever the case of the word, and without its leading byte-order marks or the whitespace around it. A shortened part is shown as the entry that its dropped letters restore, and links and the ending are left out, so the line needn't spell the word. Marked words, blank lines, messages and exit codes are the same as without the option. Nothing is escaped here either, so an entry with a tab inside it, or one that begins with `?`, can make a line ambiguous: it may look like two entries, or like a marked word.
+With `--entries`, the split is the same, but its line has one entry for each part, in the word's order, with a single tab between them. Each is spelled as the dictionary spells it, whatever the case of the word, and without its leading byte-order marks or the whitespace around it. A shortened part is shown as the entry that its dropped letters restore, and links and the ending are left out, so the line needn't spell the word. Marked words, blank lines, messages and exit codes are the same as without the option. Each tab in a split word's line stands between two whole entries. Nothing is escaped here either, so an entry that begins with `?` can make a line look like a marked word.
 
 Of entries that differ only in case, one that has a lowercase letter, in any alphabet, beats one that has none. Otherwise the one that sorts first by Unicode code points is shown. So "Essen" beats both "ESSEN" and "essen", and "mit" beats "MIT". An entry that's only listed in capitals, like "EU", is shown that way. The word's own case has no say, and the tool can't know which entry was meant: with both listed, the verb "essen" is shown as "Essen", and the name "MIT" as "mit".
 
-Byte-order marks at the very start of a line are dropped, in dictionaries and in words, so lists that each begin with one can be joined. A dictionary is refused if a line isn't UTF-8, or if an entry, without its leading marks and the whitespace around it, still holds a NUL, a CR or a byte-order mark. No word is split then, and the message names the file, its first such line and what was found:
+Byte-order marks at the very start of a line are dropped, in dictionaries and in words, so lists that each begin with one can be joined. A dictionary is refused if a line isn't UTF-8, or if an entry, without its leading marks and the whitespace around it, still holds a NUL, a tab, a CR or a byte-order mark. No word is split then, and the message names the file, its first such line and what was found:
 
     decompound: "old-mac.txt": line 1 of the dictionary has a CR in its entry
 
-That catches lines that end in CR alone, and most UTF-16. Other encodings aren't guessed at, so a file in one that happens to pass this rule is read as UTF-8, and its entries won't match. Words and the items of the three lists aren't refused for a NUL, a CR or a mark.
+That catches a column after a tab, lines that end in CR alone, and most UTF-16. Other encodings aren't guessed at, so a file in one that happens to pass this rule is read as UTF-8, and its entries won't match. Words and the items of the three lists aren't refused for a NUL, a tab, a CR or a mark.
+
+Other columns aren't guessed at either, since "km/h" and "New York" are good entries. A line like "Stadt/N" or "Stadt 12" is taken whole, and doesn't match "Stadt", so cut such columns off first.
 
 The exit code is 0 even if some words can't be split. It's 1 if a word isn't UTF-8: that line is reported and marked, and the rest are still split. It's 2 for a wrong option, a file that can't be read, a dictionary that's refused, or answers that can't be written. If the reader of a pipe goes away, as with `| head`, the tool ends quietly with 141.
 
@@ -70,12 +72,12 @@ These hold for every word and dictionary, and all lists of links, letters to dro
 - Each link has a part on both sides. An ending comes straight after a part, and ends the word. A shortened part keeps at least three characters, and never ends the word.
 - Every part, with any dropped letters put back, is in the dictionary, and those letters, every link and any ending are on their lists, ignoring case. This is checked on every word: if the search reports a match that isn't there, the tool stops.
 - The dropped letters that are shown are the first item of the list that restores an entry, spelled as it's listed.
-- With `--entries`, a split word's line has only entries of the dictionary, letter for letter and in the same case, with tabs between them.
+- With `--entries`, a split word's line has only entries of the dictionary, letter for letter and in the same case, with tabs between them. No tab stands anywhere else in that line.
 - With and without `--entries`, the same words are marked, and the entries are those of the same parts, in the same order. A shortened part's entry is the one that its dropped letters restore.
 - `--entries` shows an entry with no lowercase letter only if the dictionary has no spelling of it that has one. Of the spellings that this leaves, it shows the one that sorts first, whatever their order.
 - Each line that's read gets one answer before the next is read, until the input ends or reading or writing fails. The answer is the one for that line, and has no line feed in it.
 - No word is split until every dictionary that's named has been read to its end. The splitting code is given every entry that was read, and no others.
-- A dictionary's line is refused if it isn't UTF-8, or if its entry holds a NUL, a CR or a byte-order mark, and for no other reason. No word is split then.
+- A dictionary's line is refused if it isn't UTF-8, or if its entry holds a NUL, a tab, a CR or a byte-order mark, and for no other reason. No word is split then.
 - Byte-order marks at the start of a line of UTF-8 never change the word or the entry that's taken from it.
 - No index, offset or count in this program's own code goes out of range, unless the count of lines passes 2^63.
 

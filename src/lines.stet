@@ -31,12 +31,13 @@ pub proof fn leading_mark_changes_nothing(line: Str, marked: Str) {
 pub table Damage | complaint: LogLine {
   not_utf8       | "isn't UTF-8"
   nul            | "has a NUL in its entry"
+  tab            | "has a tab in its entry"
   cr             | "has a CR in its entry"
   mark           | "has a byte-order mark in its entry"
 }
 
 spec fn is_undamaged(text: Str) -> Bool {
-  every letter in text.chars { letter is not '\u{0}' | '\r' | '\u{feff}' }
+  every letter in text.chars { letter is not '\u{0}' | '\t' | '\r' | '\u{feff}' }
 }
 
 // Whether a line of a dictionary may be used, and `entry` is what it lists.
@@ -46,8 +47,9 @@ pub spec fn lists_entry(line: [u8], entry: Str) -> Bool {
   entry == unicode.trim(after_marks(text)) and is_undamaged(entry)
 }
 
-// Returns the entry on a line of a dictionary, which may be blank. A NUL suggests UTF-16, a CR old
-// line endings and a mark two files that were joined, and each would silently lose entries.
+// Returns the entry on a line of a dictionary, which may be blank. A NUL suggests UTF-16, a tab
+// a second column, a CR old line endings and a mark two files that were joined, and each would
+// silently lose entries.
 pub fn entry(line: [u8]) -> Str {
   claim if succeeds { lists_entry(line, result) }
   claim if succeeds and not line.has('\n') { not result.has('\n') }
@@ -59,9 +61,11 @@ pub fn entry(line: [u8]) -> Str {
   text = content(line.utf8() else fail Damage.not_utf8)
   for letter in text.chars {
     invariant is_undamaged(text) == is_undamaged(_rest)
+    invariant text.has('\t') == _rest.has('\t')
 
     match letter {
       '\u{0}' => fail Damage.nul
+      '\t' => fail Damage.tab
       '\r' => fail Damage.cr
       '\u{feff}' => fail Damage.mark
       else => {}

@@ -321,8 +321,8 @@ test "--entries prefers a lowercase letter in any alphabet, and then the first b
 
 test "--entries escapes nothing" with scenarios {
   with_tool(() => {
-    write_file("parts", "A\tB\n? C\n(D)\n")
-    expect_answers("-d parts --entries", [("a\tb(d)", "A\tB\t(D)"), ("? c", "? C"), ("C", "? C")])
+    write_file("parts", "A\\B\n? C\n(D)\n")
+    expect_answers("-d parts --entries", [("a\\b(d)", "A\\B\t(D)"), ("? c", "? C"), ("C", "? C")])
   })
 }
 
