@@ -34,7 +34,6 @@ None.
 - Case is compared by Unicode's simple folding, so "Maße" and "Masse" stay apart.
 - A lowercase letter is one in Unicode's category Ll, so "ª" and "ⅷ" don't count. "ß" does, so `--entries` shows "STRAßE" if it's listed beside "Straße".
 - If splits also tie on the first part, the one with the fewest linking letters after that part wins, and the rest of the word is chosen by the same rules. The order of the entries, the links and the endings never matters, and that of `--drop` only decides which dropped letters are shown.
-- Text isn't normalized: "ü" doesn't match "u" followed by a combining mark.
 - An entry may be both a part and a link. Where it stands between two parts it's a link, since that makes fewer parts. Likewise, an entry that's also an ending is an ending after the last part.
 - The three letters that a shortened part must keep are Unicode code points, so a combining mark or a space inside it counts as one.
 - A link can't contain a comma. One that isn't UTF-8 is refused before any word is split. If several lists aren't, the message names the first of `--links`, `--drop` and `--endings`.

@@ -43,6 +43,8 @@ For an indexer, `--entries` shows just the dictionary's entries, with a tab betw
 
 Each line gets one line back. Without `--entries`, parts keep the word's own spelling, dropped letters follow their part in square brackets, links are in parentheses, an ending is in braces, and a word that can't be split is printed after `? `. Case is ignored in any alphabet, letter for letter and with no rules for a particular language, so "SS" doesn't match "ß", and Turkish "I" doesn't match "ı". If you need both "Fußball" and "FUSSBALL" split, add "Fuss" beside "Fuß" in the dictionary. A word that's in the dictionary itself comes back whole, as one part.
 
+Text isn't normalized. If the dictionary writes "Tür" with "u" and a combining mark, a "Haustür" with an ordinary "ü" is marked, though the two look the same, and so it is the other way around. So bring the dictionaries, the three lists and the words to one normal form first, such as NFC.
+
 Each shortened part is one change, and so is an ending. Changes only count between splits with equally few parts, so "Tagebuch" stays `Tag + (e) + buch` and doesn't become `Tage[n] + buch`. A part's length is that of its letters in the word. The two lists change a word's answer only if it was marked without them, or now has fewer parts.
 
 Letters that change inside a part, as from "Haus" to "Häuser", aren't handled. Nor does the tool know which entry really takes which ending, or drops which letters, so above it would also split "Hofen" as `Hof + {en}`.

@@ -366,6 +366,19 @@ test "whitespace of any script is dropped from around a word, a part and a link"
   })
 }
 
+test "a letter with a combining mark matches only one that's written the same way" with scenarios {
+  with_tool(() => {
+    write_file("d.txt", "Haus\nTu\u{308}r\n")
+    expect_answers("-d d.txt --entries", [
+      ("Haust\u{fc}r", "? Haust\u{fc}r"),
+      ("Haustu\u{308}r", "Haus\tTu\u{308}r"),
+    ])
+
+    write_file("d.txt", "Haus\nT\u{fc}r\n")
+    expect_answers("-d d.txt", [("Haustu\u{308}r", "? Haustu\u{308}r")])
+  })
+}
+
 test "each word is answered before the next is read" with scenarios {
   with_tool(() => {
     process = start_command("-d parts")
