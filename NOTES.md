@@ -30,7 +30,7 @@ None.
 - A line of words that isn't UTF-8 comes back with its whitespace and its marks, except for one mark at the very start of the input.
 - Lines may end with LF or CR LF. A file's last line needs no line ending. Output lines end with LF.
 - If several things are wrong with the dictionaries, only the first is reported: the first file in the order given, its first bad line, and the first NUL, tab, CR or mark in that entry. A line that isn't UTF-8 is reported as that, whatever else it holds.
-- A dictionary whose search tables would take over 4 GB is refused before any word is split. That counts all of its files together, so the message names them all. The tables for shortened parts come on top of that, and don't count toward it, so `--drop` gets no dictionary refused.
+- A dictionary that's too large is refused before any word is split, and the message names all of its files. The tables for shortened parts don't count toward the 4 GB, so `--drop` gets no dictionary refused.
 - Case is compared by Unicode's simple folding, so "Maße" and "Masse" stay apart.
 - A lowercase letter is one in Unicode's category Ll, so "ª" and "ⅷ" don't count. "ß" does, so `--entries` shows "STRAßE" if it's listed beside "Straße".
 - If splits also tie on the first part, the one with the fewest linking letters after that part wins, and the rest of the word is chosen by the same rules. The order of the entries, the links and the endings never matters, and that of `--drop` only decides which dropped letters are shown.

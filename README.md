@@ -65,7 +65,21 @@ Other columns aren't guessed at either, since "km/h" and "New York" are good ent
 
 The exit code is 0 even if some words can't be split. It's 1 if a word isn't UTF-8: that line is reported and marked, and the rest are still split. It's 2 for a wrong option, a file that can't be read, a dictionary that's refused, or answers that can't be written. If the reader of a pipe goes away, as with `| head`, the tool ends quietly with 141.
 
-A dictionary of 400,000 parts takes a second or two to load and 350 to 850 MB of memory, depending on their length and alphabet. A million words then take six to ten seconds. A handful of items in `--drop` and `--endings` about doubles those times, and up to doubles the memory, depending on how many entries can be shortened. `--entries` adds up to three seconds and about 50 MB. A word's time grows with the total length of all the parts found in it, so entries that overlap themselves, like a run of 400,000 "a"s, can make one huge word take seconds.
+A dictionary of 400,000 parts has taken from 350 MB to 2.7 GB of memory. It takes more the longer its entries are in bytes, and the more alphabets they use. These were measured at about that size, and the random entries had 4 to 12 letters:
+
+| Entries | Memory | Loading | Loading and a million words |
+|-|-:|-:|-:|
+| Real words in Latin letters | 450 MB | 1 s | 12 s |
+| Real words, half of them in other scripts | 1.7 GB | 3 s | 17 s |
+| Real words, nearly all in many other scripts | 2.2 GB | 4 s | 22 s |
+| Random German letters | 450 MB | 1 s | 6 s |
+| Random Cyrillic letters | 750 MB | 2 s | 9 s |
+| Random Thai letters | 1.4 GB | 3 s | 16 s |
+| Random Korean syllables | 2.7 GB | 5 s | 21 s |
+
+A dictionary is refused if searching it would take over 4 GB, counting all of its files together. That limit is on the search tables alone, so the whole tool can take more: 800,000 Korean and Thai entries were accepted, and took 4.5 GB.
+
+A handful of items in `--drop` and `--endings` about doubles those times, and up to doubles the memory, depending on how many entries can be shortened. `--entries` adds up to three seconds and about 50 MB. A word's time grows with the total length of all the parts found in it, so entries that overlap themselves, like a run of 400,000 "a"s, can make one huge word take seconds.
 
 ## What's proved
 These hold for every word and dictionary, and all lists of links, letters to drop and endings:
