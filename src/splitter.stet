@@ -286,6 +286,12 @@ fn join_entries(segments: [Segment], lexicon: Lexicon, spellings: Spellings) -> 
   prove parts == segments.filter(segment => is_part(segment))
   entries = parts.map(part => part.entry(lexicon, spellings))
   prove entries.map(entry => entry.bytes) == parts.map(part => entry_of(part, lexicon).bytes)
+
+  // No entry has a tab of its own, so cutting the line at its tabs gives the entries back.
+  prove if has_no_tab(lexicon.dictionary) {
+    entries.map(entry => entry.bytes).join("\t").parts('\t') == entries.map(entry => entry.bytes)
+  }
+
   entries.join("\t")
 }
 
