@@ -1,22 +1,24 @@
 // These tests run the real main on a simulated machine.
-import shlex
-import system
 import server/scenarios { CommandResult, becomes_true, run_command, start_command, write_file }
 
-fn with_tool(scene: fn()) {
+// The Latin-1 spelling of "Räte".
+pub const not_utf8: [u8; 4] = ['R', 0xe4, 't', 'e']
+
+// Runs the scene beside a small dictionary, "parts", and a file of two words, "words".
+pub fn with_tool(scene: fn()) {
   parts = "Stadt\nRat\nWahl\nStudent\n"
   words = "Stadtrat\nStadtpark\n"
   scenarios.run(main, autostart: false, files: [("parts", parts), ("words", words)], scene)
 }
 
-fn printing(stdout: Str) -> CommandResult { CommandResult { stdout } }
+pub fn printing(stdout: Str) -> CommandResult { CommandResult { stdout } }
 
-fn refusing(message: Str) -> CommandResult {
+pub fn refusing(message: Str) -> CommandResult {
   CommandResult { exit_code: 2, stderr: "decompound: {message}\n" }
 }
 
 // Passes all the words in one run, and expects each one's answer.
-fn expect_answers(command: Str, answers: [(Str, Str)]) {
+pub fn expect_answers(command: Str, answers: [(Str, Str)]) {
   input = answers.map(((word, _)) => "{word}\n").join("")
   expect run_command(command, input)
     == printing(answers.map(((_, answer)) => "{answer}\n").join(""))
@@ -28,75 +30,6 @@ test "words come from a file or from standard input" with scenarios {
     expect run_command("--dictionary parts", input: "Wahlrat\n") == printing("Wahl + rat\n")
     expect run_command("-d parts -", input: "Wahlrat") == printing("Wahl + rat\n")
     expect run_command("-d parts", input: "") == printing("")
-  })
-}
-
-test "links are listed with commas, or by repeating the option" with scenarios {
-  with_tool(() => {
-    input = "Studentenratswahl\n"
-    split = printing("Student + (en) + rat + (s) + wahl\n")
-    expect run_command("-d parts --links s,en", input) == split
-    expect run_command("-d parts -l s -l EN", input) == split
-    expect run_command("-d parts -l 's, en,'", input) == split
-    expect run_command("-d parts -l s", input) == printing("? Studentenratswahl\n")
-    expect run_command("-d parts", input) == printing("? Studentenratswahl\n")
-    expect run_command("-d parts -l s,-", input: "Stadt-Rat") == printing("Stadt + (-) + Rat\n")
-  })
-}
-
-fn refusing_equals_sign() -> CommandResult {
-  refusing(
-    "--links: the list can't begin with =. Write --links=s,en or -l s,en. "
-      + "To list = as a link, put it after a comma, as in -l ,= (see --help)"
-  )
-}
-
-test "a list of links that begins with = is refused" with scenarios {
-  with_tool(() => {
-    expect run_command("-d parts -l=s,en", input: "Stadtratswahl\n") == refusing_equals_sign()
-    expect run_command("-d parts -l en -l=-,s", input: "Stadt-rat\n") == refusing_equals_sign()
-  })
-}
-
-test "a list of links may be joined to its option, and have = after a comma" with scenarios {
-  with_tool(() => {
-    expect_answers("-d parts --links=-,s -l ,= -len", [
-      ("Stadt-ratswahl", "Stadt + (-) + rat + (s) + wahl"),
-      ("Stadt=Rat", "Stadt + (=) + Rat"),
-      ("Wahlenrat", "Wahl + (en) + rat"),
-    ])
-  })
-}
-
-table ListSymbol | text: Str {
-  letter         | "s"
-  equals_sign    | "="
-  comma          | ","
-  space          | " "
-}
-
-type TypedList = List<ListSymbol> where 1 <= it.size <= 4
-
-test "however a list of links is attached, each link joins parts, or else no word is split" (
-  typed: TypedList,
-) with scenarios {
-  list = typed.map(symbol => symbol.text).join("")
-  links = list.split(',').map(item => item.trim()).filter(link => not link.is_empty())
-  input = links.map(link => "Stadt{link}rat\n").join("")
-  joined = printing(links.map(link => "Stadt + ({link}) + rat\n").join(""))
-  with_tool(() => {
-    for option in ["-l ", "-l", "-l=", "--links ", "--links="] {
-      is_refused = option == "-l=" or typed[0] is :equals_sign
-      expect run_command("-d parts {option}'{list}'", input)
-        == if is_refused { refusing_equals_sign() } else { joined }
-    }
-  })
-}
-
-test "--drop and --endings may begin with =" with scenarios {
-  with_tool(() => {
-    write_file("parts", "Bau=e\nRat\n")
-    expect_answers("-d parts --drop==e --endings =n", [("Baurat=n", "Bau[=e] + rat + \{=n}")])
   })
 }
 
@@ -197,17 +130,6 @@ test "changes are counted over the whole word, before the first part's length" w
       ("abcdxyzn", "abc + dxyz + \{n}"),
       ("Haustüren", "Haus + türe + \{n}"),
       ("abcsxyzuvw", "abc + (s) + xyz[e] + uvw"),
-    ])
-  })
-}
-
-test "blank lists change nothing" with scenarios {
-  with_tool(() => {
-    write_file("parts.txt", "Schule\nHof\nHaus\nTür\nStadt\nRat\nWahl\n")
-    expect_answers("-d parts.txt -l s --drop , --endings ' '", [
-      ("Schulhof", "? Schulhof"),
-      ("Haustüren", "? Haustüren"),
-      ("Stadtratswahl", "Stadt + rat + (s) + wahl"),
     ])
   })
 }
@@ -522,9 +444,6 @@ test "an empty dictionary splits nothing" with scenarios {
   })
 }
 
-// The Latin-1 spelling of "Räte".
-const not_utf8: [u8; 4] = ['R', 0xe4, 't', 'e']
-
 test "a word that isn't UTF-8 is reported, and the rest are still split" with scenarios {
   with_tool(() => {
     outcome = run_command("-d parts", input: concat(["Rat\n", not_utf8, "\nStadtrat\n"]))
@@ -587,14 +506,6 @@ test "tabs around an entry are dropped, and no other column is guessed at" with 
   })
 }
 
-test "the three lists aren't refused for a tab, and --entries shows none of theirs" with scenarios {
-  with_tool(() => {
-    command = "-d parts -l 's\ts' --drop 'e\te' --endings 'n\tn'"
-    expect_answers(command, [("Stadts\tsratn\tn", "Stadt + (s\ts) + rat + \{n\tn}")])
-    expect_answers("{command} --entries", [("Stadts\tsratn\tn", "Stadt\tRat")])
-  })
-}
-
 // What a dictionary's lines are made of, and what a refusal says if one is inside an entry.
 table Symbol | bytes: [u8] | complaint: Str? {
   letter     | "a"         | none
@@ -644,81 +555,6 @@ test "every entry is used, or else the first damaged line is named and no word i
   with_tool(() => {
     write_file("drawn", dictionary.flat_map(line => concat([spelled(line), "\n"])))
     expect run_command(each("-d parts -d drawn", "-d drawn -d parts"), input: words) == expected
-  })
-}
-
-test "words and links aren't refused for a NUL, a CR or a byte-order mark" with scenarios {
-  with_tool(() => {
-    expect run_command("-d parts", input: "Stadt\u{0}rat") == printing("? Stadt\u{0}rat\n")
-    link = each("s\rs", "\u{feff}s")  // An argument can't hold a NUL.
-    expect run_command("-d parts -l '{link}'", input: "Stadt{link}rat")
-      == printing("Stadt + ({link}) + rat\n")
-  })
-}
-
-// Stretches of bytes to make a link from. `escape` is how an argument stands for `latin1`.
-table Stretch | typed: [u8] {
-  ascii       | "s"
-  umlaut      | "ä"
-  escape      | "\u{10fee4}"
-  latin1      | [0xe4]
-  first_half  | [0xc3]
-  second_half | [0xa4]
-}
-
-type Link = List<Stretch> where 1 <= it.size <= 3
-
-test "a link joins parts just as it was typed, or is refused if it isn't UTF-8" (link: Link)
-    with scenarios {
-  typed = link.flat_map(stretch => stretch.typed)
-  expected = match typed.utf8() {
-    some(text) => printing("Stadt + ({text}) + rat\n")
-    none => refusing("--links isn't UTF-8")
-  }
-
-  with_tool(() => {
-    command = shlex.join(["-d", "parts", "-l", system.decode_file_name(typed)])
-    expect run_command(command, input: concat(["Stadt", typed, "rat"])) == expected
-  })
-}
-
-test "an ending is read as it was typed, or is refused if it isn't UTF-8" (ending: Link)
-    with scenarios {
-  typed = ending.flat_map(stretch => stretch.typed)
-  expected = match typed.utf8() {
-    some(text) => printing("Rat + \{{text}}\n")
-    none => refusing("--endings isn't UTF-8")
-  }
-
-  with_tool(() => {
-    command = shlex.join(["-d", "parts", "--endings", system.decode_file_name(typed)])
-    expect run_command(command, input: concat(["Rat", typed])) == expected
-  })
-}
-
-test "dropped letters are read as they were typed, or are refused if they aren't UTF-8" (item: Link)
-    with scenarios {
-  typed = item.flat_map(stretch => stretch.typed)
-  expected = match typed.utf8() {
-    some(text) => printing("Bau[{text}] + rat\n")
-    none => refusing("--drop isn't UTF-8")
-  }
-
-  with_tool(() => {
-    write_file("more", concat(["Bau", typed]))
-    command = shlex.join(["-d", "parts", "-d", "more", "--drop", system.decode_file_name(typed)])
-    expect run_command(command, input: "Baurat") == expected
-  })
-}
-
-test "a line feed in a list never reaches an answer" with scenarios {
-  with_tool(() => {
-    write_file("parts", "Schule\nHof\n")
-    expect_answers("-d parts --drop 'e\nHof,\nE\n' --endings 'e\nHof'", [
-      ("Schulhof", "Schul[E] + hof"),
-      ("Hofe", "? Hofe"),
-      ("Hof", "Hof"),
-    ])
   })
 }
 
