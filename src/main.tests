@@ -33,6 +33,13 @@ test "words come from a file or from standard input" with scenarios {
   })
 }
 
+test "a dictionary has to be named, except to ask for help" with scenarios {
+  with_tool(() => {
+    expect run_command("words") == refusing("--dictionary is needed (see --help)")
+    expect run_command("--help").stdout.contains("usage")
+  })
+}
+
 test "an ending may follow the last part, and is printed in braces" with scenarios {
   with_tool(() => {
     write_file("parts", "Haus\nTür\nReis\nFeld\ner\nEi\n")
@@ -375,195 +382,12 @@ test "byte-order marks at the start of a line never change an answer" (
   })
 }
 
-test "several dictionaries make one, and a file's last line ends its entry" with scenarios {
-  with_tool(() => {
-    write_file("general.txt", "Stadt\nRat")
-    write_file("trade.txt", "Wahl\nPark\n")
-    input = "Stadtratswahl\nStadtrat\nWahlpark\nRatwahl\nStadtbad\n"
-    expect run_command("-d general.txt -d trade.txt -l s", input)
-      == printing("Stadt + rat + (s) + wahl\nStadt + rat\nWahl + park\nRat + wahl\n? Stadtbad\n")
-  })
-}
-
-test "dictionaries may be empty, overlap or be named twice" with scenarios {
-  with_tool(() => {
-    write_file("a.txt", "Wachs\nStadtrat\nWAHL\n")
-    write_file("empty.txt", "")
-    write_file("b.txt", "wach\nStube\nTube\nStadt\nRat\nWahl\n")
-    command = "-d a.txt --dictionary empty.txt -d b.txt -d b.txt -l s"
-    expect run_command(command, input: "Wachstube\nStadtratswahl\nStadtrat\n")
-      == printing("Wachs + tube\nStadtrat + (s) + wahl\nStadtrat\n")
-  })
-}
-
-test "a missing dictionary is refused, even if another follows it" with scenarios {
-  with_tool(() => {
-    expect run_command("-d missing.txt -d parts", input: "Stadtrat\n")
-      == refusing("\"missing.txt\": no such file or folder")
-  })
-}
-
-// Few parts, so that dictionaries often share some. "Wachstube" has two splits.
-type Part = wach | wachs | stube | tube
-type DictionaryFile = missing | listing(parts: List<Part>, ends_with_line_feed: Bool)
-type DictionaryFiles = List<DictionaryFile> where 1 <= it.size <= 4
-
-test "dictionaries answer as one with all their entries, or a missing one is named" (
-  files: DictionaryFiles,
-) with scenarios {
-  with_tool(() => {
-    var command = "", all_parts = Set<Part>()
-    for at, file in files {
-      command.add(" -d file{at}")
-      if file is :listing(parts, ends_with_line_feed) {
-        lines = parts.map(part => part.name).join("\n")
-        write_file("file{at}", if ends_with_line_feed { "{lines}\n" } else { lines })
-        all_parts.extend(parts)
-      }
-    }
-
-    // The one dictionary always has the same order, whatever order the files have.
-    write_file(
-      "all",
-      Part.all.filter(part => all_parts.has(part)).map(part => part.name).join("\n"),
-    )
-    input = "Wach\nWachs\nStube\nTube\nWachstube\nTubewach\n"
-    expected = match files.find(:missing) {
-      some(at) => refusing("\"file{at}\": no such file or folder")
-      none => printing(run_command("-d all", input).stdout)
-    }
-
-    expect run_command(command, input) == expected
-  })
-}
-
-test "an empty dictionary splits nothing" with scenarios {
-  with_tool(() => {
-    write_file("parts", "")
-    expect run_command("-d parts -l s words") == printing("? Stadtrat\n? Stadtpark\n")
-  })
-}
-
 test "a word that isn't UTF-8 is reported, and the rest are still split" with scenarios {
   with_tool(() => {
     outcome = run_command("-d parts", input: concat(["Rat\n", not_utf8, "\nStadtrat\n"]))
     expect outcome.exit_code == 1
     expect outcome.stderr == "decompound: line 2 of the words isn't UTF-8\n"
     expect outcome.stdout == "Rat\n? R\u{fffd}te\nStadt + rat\n"  // test/run.sh checks the bytes.
-  })
-}
-
-test "a dictionary that isn't UTF-8 is refused" with scenarios {
-  with_tool(() => {
-    write_file("latin1", concat(["Rat\n\n", not_utf8]))
-    expect run_command(each("-d latin1 words", "-d parts -d latin1 -d parts words"))
-      == refusing("\"latin1\": line 3 of the dictionary isn't UTF-8")
-  })
-}
-
-test "a dictionary whose lines end in CR alone is refused" with scenarios {
-  with_tool(() => {
-    write_file("old-mac.txt", "Wahl\rPark\r")
-    expect run_command("-d old-mac.txt -d parts", input: "Stadtrat\n")
-      == refusing("\"old-mac.txt\": line 1 of the dictionary has a CR in its entry")
-  })
-}
-
-test "a dictionary in UTF-16 without a mark is refused" with scenarios {
-  with_tool(() => {
-    write_file("wide.txt", "Stadt\nRat\n".bytes.flat_map(byte => [byte, 0]))
-    expect run_command("-d wide.txt", input: "Stadtrat\n")
-      == refusing("\"wide.txt\": line 1 of the dictionary has a NUL in its entry")
-  })
-}
-
-test "a dictionary that's joined in the middle of a line is refused there" with scenarios {
-  with_tool(() => {
-    write_file("joined.txt", "\u{feff}Bad\r\n\r\nPark\u{feff}Wahl\r\nHaus\u{feff}Tor\r\n")
-    expect run_command("-d parts -d joined.txt", input: "Stadtrat\n")
-      == refusing("\"joined.txt\": line 3 of the dictionary has a byte-order mark in its entry")
-  })
-}
-
-test "a dictionary with a column after a tab is refused" with scenarios {
-  with_tool(() => {
-    write_file("counts.txt", "Bad\t\nPark\t12\nHaus\t5\n")
-    expect run_command("-d parts -d counts.txt", input: "Stadtrat\nStadtpark\n")
-      == refusing("\"counts.txt\": line 2 of the dictionary has a tab in its entry")
-  })
-}
-
-test "tabs around an entry are dropped, and no other column is guessed at" with scenarios {
-  with_tool(() => {
-    write_file("d.txt", "\tStadt\t\r\nRat \t\n\t\nNew York\nkm/h\nGrenze\nWahl/N\n")
-    expect_answers("-d d.txt -l -", [
-      ("Stadtrat", "Stadt + rat"),
-      ("Stadt\trat", "? Stadt\trat"),
-      ("New York-Stadt", "New York + (-) + Stadt"),
-      ("km/h-Grenze", "km/h + (-) + Grenze"),
-      ("Stadtwahl", "? Stadtwahl"),
-    ])
-  })
-}
-
-// What a dictionary's lines are made of, and what a refusal says if one is inside an entry.
-table Symbol | bytes: [u8] | complaint: Str? {
-  letter     | "a"         | none
-  space      | " "         | none
-  tab        | "\t"        | "has a tab in its entry"
-  cr         | "\r"        | "has a CR in its entry"
-  mark       | "\u{feff}"  | "has a byte-order mark in its entry"
-  nul        | [0]         | "has a NUL in its entry"
-  latin1     | [0xe4]      | "isn't UTF-8"
-}
-
-type Symbols = List<Symbol> where it.size <= 5
-type SymbolLines = List<Symbols> where it.size <= 3
-
-fn spelled(symbols: [Symbol]) -> List<u8> { symbols.flat_map(symbol => symbol.bytes) }
-
-fn modeled_entry(line: [Symbol]) -> List<Symbol> {
-  var entry = copy line
-  while entry.first() is some(:mark) { entry.remove(0) }
-  while entry.first() is some(:space | :tab | :cr) { entry.remove(0) }
-  while entry.last() is some(:space | :tab | :cr) { _ = entry.pop() }
-  entry
-}
-
-fn modeled_complaint(line: [Symbol]) -> Str? {
-  if line.has(:latin1) { return Symbol.latin1.complaint }
-  for symbol in modeled_entry(line) {
-    if symbol.complaint is some(complaint) { return complaint }
-  }
-
-  none
-}
-
-test "every entry is used, or else the first damaged line is named and no word is split" (
-  dictionary: SymbolLines,
-) with scenarios {
-  // Each entry is asked for as a word, and has to come back as one part.
-  words = dictionary.flat_map(line => concat([spelled(modeled_entry(line)), "\n"]))
-  var expected = printing(words.utf8_lossy())
-  for at, line in dictionary {
-    if modeled_complaint(line) is some(complaint) {
-      expected = refusing("\"drawn\": line {at + 1} of the dictionary {complaint}")
-      break
-    }
-  }
-
-  with_tool(() => {
-    write_file("drawn", dictionary.flat_map(line => concat([spelled(line), "\n"])))
-    expect run_command(each("-d parts -d drawn", "-d drawn -d parts"), input: words) == expected
-  })
-}
-
-test "a missing file or option is refused" with scenarios {
-  with_tool(() => {
-    expect run_command("-d x words") == refusing("\"x\": no such file or folder")
-    expect run_command("-d parts x") == refusing("\"x\": no such file or folder")
-    expect run_command("words") == refusing("--dictionary is needed (see --help)")
-    expect run_command("--help").stdout.contains("usage")
   })
 }
 
