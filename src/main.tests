@@ -70,7 +70,10 @@ test "a word that isn't UTF-8 is reported, and the rest are still split" with sc
 
 test "a dictionary has to be named, except to ask for help" with scenarios {
   with_tool(() => {
-    expect run_command("words") == refusing("--dictionary is needed (see --help)")
+    for command in ["words", "-l s words"] {
+      expect run_command(command) == refusing("--dictionary is needed (see --help)")
+    }
+
     expect run_command("--help").stdout.contains("usage")
   })
 }

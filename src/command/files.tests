@@ -29,6 +29,14 @@ test "dictionaries may be empty, overlap or be named twice" with scenarios {
   })
 }
 
+test "a second file after one -d is taken for the words" with scenarios {
+  with_tool(() => {
+    write_file("general.txt", "Stadt\nRat\n")
+    write_file("trade.txt", "Wahl\nRat\n")
+    expect run_command("-d general.txt trade.txt", input: "Stadtrat\n") == printing("? Wahl\nRat\n")
+  })
+}
+
 test "an empty dictionary splits nothing" with scenarios {
   with_tool(() => {
     write_file("parts", "")

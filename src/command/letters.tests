@@ -37,3 +37,29 @@ test "a letter with a combining mark matches only one that's written the same wa
     expect_answers("-d d.txt", [("Haustu\u{308}r", "? Haustu\u{308}r")])
   })
 }
+
+test "a soft hyphen or a zero-width space counts as a letter" with scenarios {
+  with_tool(() => {
+    write_file("d.txt", "Stadt\nRat\n")
+    expect_answers("-d d.txt -l '\u{ad}'", [
+      ("Stadt\u{ad}rat", "Stadt + (\u{ad}) + rat"),
+      ("Sta\u{ad}dtrat", "? Sta\u{ad}dtrat"),
+      ("Stadtrat\u{200b}", "? Stadtrat\u{200b}"),
+      ("\u{a0}Stadtrat\u{3000}", "Stadt + rat"),
+    ])
+  })
+}
+
+test "case is ignored letter for letter, with no rules for a language" with scenarios {
+  with_tool(() => {
+    write_file("d.txt", "Fuß\nBall\nλόγος\nİstanbul\nSpor\n")
+    expect_answers("-d d.txt", [
+      ("FUẞBALL", "FUẞ + BALL"),
+      ("FUSSBALL", "? FUSSBALL"),
+      ("ΛΌΓΟΣ", "ΛΌΓΟΣ"),
+      ("ΛΟΓΟΣ", "? ΛΟΓΟΣ"),
+      ("İSTANBULSPOR", "İSTANBUL + SPOR"),
+      ("istanbulspor", "? istanbulspor"),
+    ])
+  })
+}

@@ -82,8 +82,9 @@ test "however a list of links is attached, each link joins parts, or else no wor
 
 test "--drop and --endings may begin with =" with scenarios {
   with_tool(() => {
-    write_file("parts", "Bau=e\nRat\n")
-    expect_answers("-d parts --drop==e --endings =n", [("Baurat=n", "Bau[=e] + rat + \{=n}")])
+    write_file("parts", "Bau=e\nRat\nC++\n")
+    expect run_command("-d parts --drop==e --endings =n -", input: "Baurat=n\nc++rat")
+      == printing("Bau[=e] + rat + \{=n}\nc++ + rat\n")
   })
 }
 
