@@ -3,6 +3,10 @@ part proofs/splitter
 
 import ./choice { Piece }
 import ./lexicon { Lexicon, has_no_line_feed }
+import ./rules {
+  Segment, change_count, is_as_good_as, is_change, is_part, is_valid, letters_of, part_count,
+  preferences,
+}
 import ./spellings { Spellings, hides_ordinary_spelling, spelling_of }
 
 // What's printed before a word that can't be split.
@@ -14,52 +18,6 @@ pub type View = segments | entries(Spellings)
 // Whether any entries that the view shows come from the lexicon's own dictionary.
 pub spec fn View.suits(self, lexicon: Lexicon) -> Bool {
   if self is :entries(spellings) { spellings.dictionary == lexicon.dictionary } else { true }
-}
-
-// A part, a link or an ending, spelled as it is in the word.
-data Segment { kind: choice.Kind, text: Str }
-
-spec fn spelling(segments: [Segment]) -> [u8] { segments.flat_map(segment => segment.text.bytes) }
-
-spec fn is_part(segment: Segment) -> Bool { segment.kind is :part | :shortened }
-spec fn is_change(segment: Segment) -> Bool { segment.kind is :shortened | :ending }
-
-// Whether the segment at this index may stand where it does.
-spec fn is_in_place(segments: [Segment], at: Int) -> Bool {
-  last = segments.size - 1
-  0 <= at <= last and match segments[at].kind {
-    :part => true
-    :shortened => at < last
-    :link => 0 < at < last and is_part(segments[at - 1]) and is_part(segments[at + 1])
-    :ending => 0 < at and at == last and is_part(segments[at - 1])
-  }
-}
-
-// The spec's rules for a split: it spells the word, and each segment is listed and in its place.
-spec fn is_valid(segments: [Segment], lexicon: Lexicon, word: Str) -> Bool {
-  segments.size > 0 and spelling(segments) == word.bytes and every at, segment in segments {
-    lexicon.lists(segment.kind, segment.text) and is_in_place(segments, at)
-  }
-}
-
-spec fn part_count(segments: [Segment]) -> Int { segments.count(segment => is_part(segment)) }
-spec fn change_count(segments: [Segment]) -> Int { segments.count(segment => is_change(segment)) }
-
-// Ties go to the split whose list of these is greatest: from the left, long parts and short links.
-spec fn preferences(segments: [Segment]) -> [Int] {
-  segments.map(segment => if is_part(segment) { segment.text.size } else { -segment.text.size })
-}
-
-// Whether `chosen` has fewer parts than `other`, or as few and fewer changes, or as few of both and
-// a first part that's no shorter, and loses no further tie.
-spec fn is_as_good_as(chosen: [Segment], other: [Segment]) -> Bool {
-  if chosen.size == 0 or other.size == 0 { return false }
-  if part_count(chosen) != part_count(other) { return part_count(chosen) < part_count(other) }
-  if change_count(chosen) != change_count(other) {
-    return change_count(chosen) < change_count(other)
-  }
-
-  chosen[0].text.size >= other[0].text.size and preferences(chosen) >= preferences(other)
 }
 
 spec fn written_as_segments(segments: [Segment], lexicon: Lexicon) -> [u8] {
@@ -240,8 +198,8 @@ fn split(lexicon: Lexicon, word: Str) -> List<Segment>? {
   pieces = try best
   var segments = List<Segment>()
   for at, piece in pieces {
-    invariant segments.size == at and every i in 0..at { segments[i].is_cut_at(pieces[i], word) }
-    invariant spelling(segments) == word.bytes[..if at == 0 { 0 } else { pieces[at - 1].end }]
+    invariant segments.size == at and every i in 0..at { is_cut_at(segments[i], pieces[i], word) }
+    invariant letters_of(segments) == word.bytes[..if at == 0 { 0 } else { pieces[at - 1].end }]
     invariant part_count(segments) == choice.part_count(pieces[..at])
     invariant change_count(segments) == choice.change_count(pieces[..at])
 
@@ -255,21 +213,21 @@ fn split(lexicon: Lexicon, word: Str) -> List<Segment>? {
 fn join_labels(segments: [Segment], lexicon: Lexicon) -> Text {
   proved require every segment in segments { lexicon.lists(segment.kind, segment.text) }
   claim result.bytes == written_as_segments(segments, lexicon)
-  claim if not spelling(segments).has('\n') and has_no_line_feed(lexicon.dictionary) {
+  claim if not letters_of(segments).has('\n') and has_no_line_feed(lexicon.dictionary) {
     not result.has('\n')
   }
 
-  segments.map(segment => segment.label(lexicon)).join(" + ")
+  segments.map(segment => label(segment, lexicon)).join(" + ")
 }
 
-fn Segment.label(self, lexicon: Lexicon) -> Text {
-  proved require lexicon.lists(@kind, @text)
+fn label(segment: Segment, lexicon: Lexicon) -> Text {
+  proved require lexicon.lists(segment.kind, segment.text)
 
-  match @kind {
-    :part => @text
-    :shortened => "{@text}[{lexicon.dropped_from(@text)}]"
-    :link => "({@text})"
-    :ending => "\{{@text}}"
+  match segment.kind {
+    :part => segment.text
+    :shortened => "{segment.text}[{lexicon.dropped_from(segment.text)}]"
+    :link => "({segment.text})"
+    :ending => "\{{segment.text}}"
   }
 }
 
@@ -284,7 +242,7 @@ fn join_entries(segments: [Segment], lexicon: Lexicon, spellings: Spellings) -> 
 
   parts = segments.filter(segment => segment.kind.is_part)
   prove parts == segments.filter(segment => is_part(segment))
-  entries = parts.map(part => part.entry(lexicon, spellings))
+  entries = parts.map(part => entry_for(part, lexicon, spellings))
   prove entries.map(entry => entry.bytes) == parts.map(part => entry_of(part, lexicon).bytes)
 
   // No entry has a tab of its own, so cutting the line at its tabs gives the entries back.
@@ -296,13 +254,13 @@ fn join_entries(segments: [Segment], lexicon: Lexicon, spellings: Spellings) -> 
 }
 
 // Returns the dictionary's entry for a whole or shortened part.
-fn Segment.entry(self, lexicon: Lexicon, spellings: Spellings) -> Text {
-  proved require @kind.is_part and lexicon.lists(@kind, @text)
+fn entry_for(part: Segment, lexicon: Lexicon, spellings: Spellings) -> Text {
+  proved require part.kind.is_part and lexicon.lists(part.kind, part.text)
   proved require spellings.dictionary == lexicon.dictionary
-  claim result == entry_of(self, lexicon)
+  claim result == entry_of(part, lexicon)
   claim result.size > 0 and lexicon.dictionary.has(result)
   claim not hides_ordinary_spelling(result, lexicon.dictionary)
 
-  dropped = if @kind is :shortened { lexicon.dropped_from(@text) } else { "" }
-  spellings.entry_for("{@text}{dropped}")
+  dropped = if part.kind is :shortened { lexicon.dropped_from(part.text) } else { "" }
+  spellings.entry_for("{part.text}{dropped}")
 }

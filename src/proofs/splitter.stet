@@ -2,10 +2,10 @@
 // any valid split, laid end to end, are all pieces that were found, so it was among the choices.
 part of splitter
 
-spec fn Segment.is_cut_at(self, piece: Piece, word: Str) -> Bool {
-  @kind == piece.kind
+spec fn is_cut_at(segment: Segment, piece: Piece, word: Str) -> Bool {
+  segment.kind == piece.kind
     and piece.end <= word.size
-    and @text.bytes == word.bytes[piece.start..piece.end]
+    and segment.text.bytes == word.bytes[piece.start..piece.end]
 }
 
 // The same as `is_as_good_as`, for the pieces that a split is cut at.
@@ -23,7 +23,7 @@ spec fn beats(pieces: [Piece], other: [Segment]) -> Bool {
 
 // Where the segment at this index starts in the word.
 spec fn offset_of(segments: [Segment], index: Int) -> Int {
-  if 0 <= index <= segments.size { spelling(segments[..index]).size } else { 0 }
+  if 0 <= index <= segments.size { letters_of(segments[..index]).size } else { 0 }
 }
 
 // Where a segment lies in the word. A valid split never gets the placeholder in the `else`.
@@ -47,13 +47,13 @@ proof fn segment_occurs(segments: [Segment], index: Int, lexicon: Lexicon, word:
     0 <= index < segments.size
   claim piece_of(segments, index).start == offset_of(segments, index)
     and piece_of(segments, index).end == offset_of(segments, index + 1)
-    and segments[index].is_cut_at(piece_of(segments, index), word)
+    and is_cut_at(segments[index], piece_of(segments, index), word)
     and lexicon.occurs_in(word, piece_of(segments, index))
 
   spec text = segments[index].text.bytes
 
   // The segment's text lies in the word, after those before it, so it covers whole letters.
-  prove word.bytes == spelling(segments[..index]) + text + spelling(segments[index + 1..])
+  prove word.bytes == letters_of(segments[..index]) + text + letters_of(segments[index + 1..])
 }
 
 proof fn valid_split_was_found(segments: [Segment], lexicon: Lexicon, word: Str, found: [Piece]) {
@@ -72,7 +72,7 @@ proof fn valid_split_was_found(segments: [Segment], lexicon: Lexicon, word: Str,
   prove every i in 0..segments.size {
     pieces[i].start == offset_of(segments, i)
       and pieces[i].end == offset_of(segments, i + 1)
-      and segments[i].is_cut_at(pieces[i], word)
+      and is_cut_at(segments[i], pieces[i], word)
       and found.has(pieces[i])
   } by {
     segment_occurs(segments, i, lexicon, word)
@@ -92,7 +92,7 @@ proof fn plain_splits_have_no_changes(
 
 // Without changes, a segment's preference gives both its kind and its size.
 proof fn preferences_fix_segments(a: [Segment], b: [Segment]) {
-  require spelling(a) == spelling(b), preferences(a) == preferences(b)
+  require letters_of(a) == letters_of(b), preferences(a) == preferences(b)
   require every segment in a { segment.text.size > 0 and not is_change(segment) }
   require every segment in b { segment.text.size > 0 and not is_change(segment) }
   claim a == b
