@@ -9,11 +9,11 @@ import cli
 import io
 import system
 import unicode
+import ./answers { View, has_no_tab }
 import ./lexicon { Lexicon, has_no_line_feed }
 import ./lines
 import ./search
 import ./spellings { Spellings }
-import ./splitter { View, has_no_tab }
 
 // `-l=s,en` has the value "=s,en", which would silently lose the link "s".
 type LinkList = Text
@@ -127,9 +127,9 @@ spec fn is_answer_to(line: [u8], answer: [u8], lexicon: Lexicon, view: View) -> 
   text = line.utf8() else return answer == "? ".bytes + line
   word = unicode.trim(lines.after_marks(text))
   if word.is_empty() { return answer.size == 0 }
-  if splitter.shows_no_split(answer, lexicon, word) { return true }
-  splitter.shows_best_split(answer, lexicon, word, view)
-    and if view is :entries(_) { splitter.cuts_into_entries(answer, lexicon.dictionary) }
+  if answers.shows_no_split(answer, lexicon, word) { return true }
+  answers.shows_best_split(answer, lexicon, word, view)
+    and if view is :entries(_) { answers.cuts_into_entries(answer, lexicon.dictionary) }
 }
 
 // Claims can't name a callback's calls, so all output has to go through here.
@@ -169,12 +169,12 @@ fn split_lines(
     if line.utf8() is some(text) {
       word = lines.content(text)
       prove not word.has('\n')
-      print_line(if word.is_empty() { "" } else { splitter.describe(lexicon, word, view) }, print)
+      print_line(if word.is_empty() { "" } else { answers.describe(lexicon, word, view) }, print)
     } else {
       // One damaged line shouldn't cost an indexer the rest of its list.
       Log.line("decompound: line {line_number} of the words isn't UTF-8")
       is_all_text = false
-      print_line(concat([splitter.marker, line]), print)
+      print_line(concat([answers.marker, line]), print)
     }
   }
 

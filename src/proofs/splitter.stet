@@ -78,40 +78,3 @@ proof fn valid_split_was_found(segments: [Segment], lexicon: Lexicon, word: Str,
     segment_occurs(segments, i, lexicon, word)
   }
 }
-
-proof fn plain_splits_have_no_changes(
-  segments: [Segment],
-  plain: Lexicon,
-  full: Lexicon,
-  word: Str,
-) {
-  require full.is_extension_of(plain)
-  claim is_valid(segments, plain, word)
-    == (is_valid(segments, full, word) and change_count(segments) == 0)
-}
-
-// Without changes, a segment's preference gives both its kind and its size.
-proof fn preferences_fix_segments(a: [Segment], b: [Segment]) {
-  require letters_of(a) == letters_of(b), preferences(a) == preferences(b)
-  require every segment in a { segment.text.size > 0 and not is_change(segment) }
-  require every segment in b { segment.text.size > 0 and not is_change(segment) }
-  claim a == b
-  decreases a.size
-
-  if a.size > 0 { preferences_fix_segments(a[1..], b[1..]) }
-}
-
-proof fn best_split_is_unique(
-  a: [Segment],
-  b: [Segment],
-  plain: Lexicon,
-  full: Lexicon,
-  word: Str,
-  view: View,
-) {
-  require full.is_extension_of(plain), is_valid(a, plain, word), is_valid(b, plain, word)
-  require is_as_good_as(a, b), is_as_good_as(b, a)
-  claim written(a, plain, view) == written(b, full, view)
-
-  preferences_fix_segments(a, b)
-}
