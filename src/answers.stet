@@ -1,12 +1,13 @@
 // Words the answer for one word: its best split, or else the word with a marker.
 part proofs/answers
 
+import ./entry_view { cuts_into_entries, has_no_tab, shows_only_entries }
 import ./lexicon { Lexicon, has_no_line_feed }
 import ./rules {
-  Segment, change_count, is_as_good_as, is_change, is_part, is_valid, letters_of, part_count,
-  preferences,
+  Segment, change_count, is_as_good_as, is_change, is_valid, letters_of, part_count, preferences,
 }
-import ./spellings { Spellings, hides_ordinary_spelling, spelling_of }
+import ./segment_view
+import ./spellings { Spellings }
 import ./splitter { split }
 
 // What's printed before a word that can't be split.
@@ -47,8 +48,8 @@ pub fn describe(lexicon: Lexicon, word: Str, view: View = :segments) -> Text {
 
   segments = split(lexicon, word) else return "{marker}{word}"
   match view {
-    :segments => join_labels(segments, lexicon)
-    :entries(spellings) => join_entries(segments, lexicon, spellings)
+    :segments => segment_view.write(segments, lexicon)
+    :entries(spellings) => entry_view.write(segments, lexicon, spellings)
   }
 }
 
@@ -74,106 +75,7 @@ pub spec fn shows_no_split(answer: [u8], lexicon: Lexicon, word: Str) -> Bool {
 
 spec fn written(segments: [Segment], lexicon: Lexicon, view: View) -> [u8] {
   match view {
-    :segments => written_as_segments(segments, lexicon)
-    :entries(_) => written_as_entries(segments, lexicon)
+    :segments => segment_view.written(segments, lexicon)
+    :entries(_) => entry_view.written(segments, lexicon)
   }
-}
-
-spec fn written_as_segments(segments: [Segment], lexicon: Lexicon) -> [u8] {
-  segments
-    .map(segment => match segment.kind {
-      :part => segment.text.bytes
-      :shortened => "{segment.text}[{lexicon.first_restorer(segment.text) else ""}]".bytes
-      :link => "({segment.text})".bytes
-      :ending => "\{{segment.text}}".bytes
-    })
-    .join(" + ")
-}
-
-// A valid split never gets the placeholders in the `else`s.
-spec fn entry_of(part: Segment, lexicon: Lexicon) -> Str {
-  dropped = if part.kind is :shortened { lexicon.first_restorer(part.text) else "" } else { "" }
-  spelling_of(part.text.bytes + dropped.bytes, lexicon.dictionary) else ""
-}
-
-spec fn written_as_entries(segments: [Segment], lexicon: Lexicon) -> [u8] {
-  segments.filter(segment => is_part(segment)).map(part => entry_of(part, lexicon).bytes).join("\t")
-}
-
-// Whether `answer` is one or more entries, letter for letter, with tabs between them, and none is
-// in capitals if the dictionary has an ordinary spelling of it.
-spec fn shows_only_entries(answer: [u8], dictionary: [Str]) -> Bool {
-  any shown: List<Text> {
-    shown.size > 0
-      and answer == shown.map(entry => entry.bytes).join("\t")
-      and every entry in shown {
-        entry.size > 0 and dictionary.has(entry) and not hides_ordinary_spelling(entry, dictionary)
-      }
-  }
-}
-
-pub spec fn has_no_tab(entries: [Str]) -> Bool {
-  every entry in entries { not entry.has('\t') }
-}
-
-// Whether an indexer that cuts `answer` at every tab gets only whole entries.
-pub spec fn cuts_into_entries(answer: [u8], dictionary: [Str]) -> Bool {
-  every field in answer.parts('\t') {
-    field.size > 0 and any entry in dictionary { entry.bytes == field }
-  }
-}
-
-fn join_labels(segments: [Segment], lexicon: Lexicon) -> Text {
-  proved require every segment in segments { lexicon.lists(segment.kind, segment.text) }
-  claim result.bytes == written_as_segments(segments, lexicon)
-  claim if not letters_of(segments).has('\n') and has_no_line_feed(lexicon.dictionary) {
-    not result.has('\n')
-  }
-
-  segments.map(segment => label(segment, lexicon)).join(" + ")
-}
-
-fn label(segment: Segment, lexicon: Lexicon) -> Text {
-  proved require lexicon.lists(segment.kind, segment.text)
-
-  match segment.kind {
-    :part => segment.text
-    :shortened => "{segment.text}[{lexicon.dropped_from(segment.text)}]"
-    :link => "({segment.text})"
-    :ending => "\{{segment.text}}"
-  }
-}
-
-fn join_entries(segments: [Segment], lexicon: Lexicon, spellings: Spellings) -> Text {
-  proved require every segment in segments { lexicon.lists(segment.kind, segment.text) }
-  proved require any segment in segments { is_part(segment) }
-  proved require spellings.dictionary == lexicon.dictionary
-  claim result.bytes == written_as_entries(segments, lexicon)
-  claim shows_only_entries(result, lexicon.dictionary) and result.size > 0
-  claim if has_no_tab(lexicon.dictionary) { cuts_into_entries(result, lexicon.dictionary) }
-  claim if has_no_line_feed(lexicon.dictionary) { not result.has('\n') }
-
-  parts = segments.filter(segment => segment.kind.is_part)
-  prove parts == segments.filter(segment => is_part(segment))
-  entries = parts.map(part => entry_for(part, lexicon, spellings))
-  prove entries.map(entry => entry.bytes) == parts.map(part => entry_of(part, lexicon).bytes)
-
-  // No entry has a tab of its own, so cutting the line at its tabs gives the entries back.
-  prove if has_no_tab(lexicon.dictionary) {
-    entries.map(entry => entry.bytes).join("\t").parts('\t') == entries.map(entry => entry.bytes)
-  }
-
-  entries.join("\t")
-}
-
-// Returns the dictionary's entry for a whole or shortened part.
-fn entry_for(part: Segment, lexicon: Lexicon, spellings: Spellings) -> Text {
-  proved require part.kind.is_part and lexicon.lists(part.kind, part.text)
-  proved require spellings.dictionary == lexicon.dictionary
-  claim result == entry_of(part, lexicon)
-  claim result.size > 0 and lexicon.dictionary.has(result)
-  claim not hides_ordinary_spelling(result, lexicon.dictionary)
-
-  dropped = if part.kind is :shortened { lexicon.dropped_from(part.text) } else { "" }
-  spellings.entry_for("{part.text}{dropped}")
 }

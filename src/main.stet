@@ -9,7 +9,8 @@ import cli
 import io
 import system
 import unicode
-import ./answers { View, has_no_tab }
+import ./answers { View }
+import ./entry_view { has_no_tab }
 import ./lexicon { Lexicon, has_no_line_feed }
 import ./lines
 import ./search
@@ -129,7 +130,7 @@ spec fn is_answer_to(line: [u8], answer: [u8], lexicon: Lexicon, view: View) -> 
   if word.is_empty() { return answer.size == 0 }
   if answers.shows_no_split(answer, lexicon, word) { return true }
   answers.shows_best_split(answer, lexicon, word, view)
-    and if view is :entries(_) { answers.cuts_into_entries(answer, lexicon.dictionary) }
+    and if view is :entries(_) { entry_view.cuts_into_entries(answer, lexicon.dictionary) }
 }
 
 // Claims can't name a callback's calls, so all output has to go through here.
