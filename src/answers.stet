@@ -1,7 +1,7 @@
 // Words the answer for one word: its best split, or else the word with a marker.
 part proofs/answers
 
-import ./entry_view { cuts_into_entries, has_no_tab, shows_only_entries }
+import ./entry_view { has_no_tab }
 import ./lexicon { Lexicon, has_no_line_feed }
 import ./rules {
   Segment, change_count, is_as_good_as, is_change, is_valid, letters_of, part_count, preferences,
@@ -24,8 +24,8 @@ pub spec fn View.suits(self, lexicon: Lexicon) -> Bool {
 // Returns the best split, as in "Stadt + rat + (s) + wahl" or "Stadt\tRat\tWahl", or else the
 // marker and the word.
 pub fn describe(lexicon: Lexicon, word: Str, view: View = :segments) -> Text {
-  proved require view.suits(lexicon)
-  claim shows_best_split(result, lexicon, word, view) or shows_no_split(result, lexicon, word)
+  proved require view.suits(lexicon) and has_no_tab(lexicon.dictionary)
+  claim is_answer_for(result, lexicon, word, view)
 
   // The view has no say in which words are marked, or in which split is shown.
   claim match split(lexicon, word) {
@@ -33,24 +33,23 @@ pub fn describe(lexicon: Lexicon, word: Str, view: View = :segments) -> Text {
     none => result == "? {word}"
   }
 
-  // An indexer is never handed anything but the dictionary's own entries, or a marked word.
-  claim if view is :entries(_) {
-    shows_only_entries(result, lexicon.dictionary) or shows_no_split(result, lexicon, word)
-  }
-
-  claim if view is :entries(_) and has_no_tab(lexicon.dictionary) {
-    cuts_into_entries(result, lexicon.dictionary) or shows_no_split(result, lexicon, word)
-  }
-
   // Whatever the lists hold, an answer can't be blank or put the lines after it out of step.
   claim result.size > 0
-  claim if not word.has('\n') and has_no_line_feed(lexicon.dictionary) { not result.has('\n') }
+    and if not word.has('\n') and has_no_line_feed(lexicon.dictionary) { not result.has('\n') }
 
   segments = split(lexicon, word) else return "{marker}{word}"
   match view {
     :segments => segment_view.write(segments, lexicon)
     :entries(spellings) => entry_view.write(segments, lexicon, spellings)
   }
+}
+
+// Whether `answer` is what a word should get back. With `--entries`, an indexer is never handed
+// anything but the dictionary's own entries, or a marked word.
+pub spec fn is_answer_for(answer: [u8], lexicon: Lexicon, word: Str, view: View) -> Bool {
+  if shows_no_split(answer, lexicon, word) { return true }
+  shows_best_split(answer, lexicon, word, view)
+    and if view is :entries(_) { entry_view.shows_only_entries(answer, lexicon.dictionary) }
 }
 
 // Whether `answer` shows a valid split that no other beats.

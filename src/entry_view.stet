@@ -7,9 +7,9 @@ pub fn write(segments: [Segment], lexicon: Lexicon, spellings: Spellings) -> Tex
   proved require every segment in segments { lexicon.lists(segment.kind, segment.text) }
   proved require any segment in segments { is_part(segment) }
   proved require spellings.dictionary == lexicon.dictionary
+  proved require has_no_tab(lexicon.dictionary)
   claim result.bytes == written(segments, lexicon)
   claim shows_only_entries(result, lexicon.dictionary) and result.size > 0
-  claim if has_no_tab(lexicon.dictionary) { cuts_into_entries(result, lexicon.dictionary) }
   claim if has_no_line_feed(lexicon.dictionary) { not result.has('\n') }
 
   parts = segments.filter(segment => segment.kind.is_part)
@@ -18,9 +18,8 @@ pub fn write(segments: [Segment], lexicon: Lexicon, spellings: Spellings) -> Tex
   prove entries.map(entry => entry.bytes) == parts.map(part => entry_of(part, lexicon).bytes)
 
   // No entry has a tab of its own, so cutting the line at its tabs gives the entries back.
-  prove if has_no_tab(lexicon.dictionary) {
-    entries.map(entry => entry.bytes).join("\t").parts('\t') == entries.map(entry => entry.bytes)
-  }
+  prove entries.map(entry => entry.bytes).join("\t").parts('\t')
+    == entries.map(entry => entry.bytes)
 
   entries.join("\t")
 }
@@ -48,25 +47,16 @@ spec fn entry_of(part: Segment, lexicon: Lexicon) -> Str {
   spelling_of(part.text.bytes + dropped.bytes, lexicon.dictionary) else ""
 }
 
-// Whether `answer` is one or more entries, letter for letter, with tabs between them, and none is
-// in capitals if the dictionary has an ordinary spelling of it.
+// Whether an indexer that cuts `answer` at every tab gets only whole entries, letter for letter,
+// and none in capitals if the dictionary has an ordinary spelling of it.
 pub spec fn shows_only_entries(answer: [u8], dictionary: [Str]) -> Bool {
-  any shown: List<Text> {
-    shown.size > 0
-      and answer == shown.map(entry => entry.bytes).join("\t")
-      and every entry in shown {
-        entry.size > 0 and dictionary.has(entry) and not hides_ordinary_spelling(entry, dictionary)
-      }
+  every field in answer.parts('\t') {
+    field.size > 0 and any entry in dictionary {
+      entry.bytes == field and not hides_ordinary_spelling(entry, dictionary)
+    }
   }
 }
 
 pub spec fn has_no_tab(entries: [Str]) -> Bool {
   every entry in entries { not entry.has('\t') }
-}
-
-// Whether an indexer that cuts `answer` at every tab gets only whole entries.
-pub spec fn cuts_into_entries(answer: [u8], dictionary: [Str]) -> Bool {
-  every field in answer.parts('\t') {
-    field.size > 0 and any entry in dictionary { entry.bytes == field }
-  }
 }

@@ -128,9 +128,7 @@ spec fn is_answer_to(line: [u8], answer: [u8], lexicon: Lexicon, view: View) -> 
   text = line.utf8() else return answer == "? ".bytes + line
   word = unicode.trim(lines.after_marks(text))
   if word.is_empty() { return answer.size == 0 }
-  if answers.shows_no_split(answer, lexicon, word) { return true }
-  answers.shows_best_split(answer, lexicon, word, view)
-    and if view is :entries(_) { entry_view.cuts_into_entries(answer, lexicon.dictionary) }
+  answers.is_answer_for(answer, lexicon, word, view)
 }
 
 // Claims can't name a callback's calls, so all output has to go through here.
