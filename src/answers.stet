@@ -1,8 +1,8 @@
 // Words the answer for one word: its best split, or else the word with a marker.
 part proofs/answers
 
-import ./entry_view { has_no_tab }
-import ./lexicon { Lexicon, has_no_line_feed }
+import ./entry_view
+import ./lexicon { Lexicon }
 import ./rules {
   Segment, change_count, is_as_good_as, is_change, is_valid, letters_of, part_count, preferences,
 }
@@ -24,7 +24,7 @@ pub spec fn View.suits(self, lexicon: Lexicon) -> Bool {
 // Returns the best split, as in "Stadt + rat + (s) + wahl" or "Stadt\tRat\tWahl", or else the
 // marker and the word.
 pub fn describe(lexicon: Lexicon, word: Str, view: View = :segments) -> Text {
-  proved require view.suits(lexicon) and has_no_tab(lexicon.dictionary)
+  proved require view.suits(lexicon)
   claim is_answer_for(result, lexicon, word, view)
 
   // The view has no say in which words are marked, or in which split is shown.
@@ -34,8 +34,7 @@ pub fn describe(lexicon: Lexicon, word: Str, view: View = :segments) -> Text {
   }
 
   // Whatever the lists hold, an answer can't be blank or put the lines after it out of step.
-  claim result.size > 0
-    and if not word.has('\n') and has_no_line_feed(lexicon.dictionary) { not result.has('\n') }
+  claim result.size > 0 and if not word.has('\n') { not result.has('\n') }
 
   segments = split(lexicon, word) else return "{marker}{word}"
   match view {

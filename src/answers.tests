@@ -1,7 +1,10 @@
 import random
+import ./lines
 
 fn german(word: Str) -> Text {
-  parts: List<Text> = ["Stadt", "Rat", "Wahl", "wach", "Wachs", "Stube", "Tube", "Sonne", "Öl"]
+  parts: List<lines.Entry> = [
+    "Stadt", "Rat", "Wahl", "wach", "Wachs", "Stube", "Tube", "Sonne", "Öl",
+  ]
   describe(Lexicon(parts, ["s", "n", "en"]), word)
 }
 
@@ -224,7 +227,7 @@ test "matches the model on long words, and the new lists only change an answer t
 }
 
 // An entry in the case that the dictionary gives it, beside its letters.
-data Spelled { letters: List<Letter>, text: Text }
+data Spelled { letters: List<Letter>, text: lines.Entry }
 
 fn modeled_entries(word: [(Letter, Bool)], lists: Lists, dictionary: [Spelled]) -> Text {
   best = modeled_split(word, lists) else return "? {written(word)}"
@@ -260,7 +263,7 @@ test "shows the entries of the model's parts, however the dictionary is spelled 
       text: written(in_random_case(edit rng, letters)),
     })
 
-    var entries = dictionary.map(entry => entry.text)
+    var entries: List<lines.Entry> = dictionary.map(entry => entry.text)
     rng.shuffle(edit entries)
     (lexicon, view) = (lexicon_of(lists), View.entries(Spellings(entries)))
     for letters in random_entries(edit rng, 25, 4, 14) {

@@ -1,5 +1,5 @@
 // Shows a split as just the dictionary's entries for its parts, with tabs between them.
-import ./lexicon { Lexicon, has_no_line_feed }
+import ./lexicon { Lexicon }
 import ./rules { Segment, is_part }
 import ./spellings { Spellings, hides_ordinary_spelling, spelling_of }
 
@@ -7,10 +7,9 @@ pub fn write(segments: [Segment], lexicon: Lexicon, spellings: Spellings) -> Tex
   proved require every segment in segments { lexicon.lists(segment.kind, segment.text) }
   proved require any segment in segments { is_part(segment) }
   proved require spellings.dictionary == lexicon.dictionary
-  proved require has_no_tab(lexicon.dictionary)
   claim result.bytes == written(segments, lexicon)
-  claim shows_only_entries(result, lexicon.dictionary) and result.size > 0
-  claim if has_no_line_feed(lexicon.dictionary) { not result.has('\n') }
+  claim shows_only_entries(result, lexicon.dictionary)
+  claim result.size > 0 and not result.has('\n')
 
   parts = segments.filter(segment => segment.kind.is_part)
   prove parts == segments.filter(segment => is_part(segment))
@@ -55,8 +54,4 @@ pub spec fn shows_only_entries(answer: [u8], dictionary: [Str]) -> Bool {
       entry.bytes == field and not hides_ordinary_spelling(entry, dictionary)
     }
   }
-}
-
-pub spec fn has_no_tab(entries: [Str]) -> Bool {
-  every entry in entries { not entry.has('\t') }
 }

@@ -5,14 +5,16 @@ part proofs/lexicon
 import unicode
 import unicode/forms
 import ./choice { Kind, Piece }
+import ./lines { Entry }
 import ./search { Needles, Span }
 
 // The fewest characters that a shortened part may keep.
 const min_stem_letters = 3
 
 pub type Lexicon {
-  // The entries that the user gave, without the whitespace around them, for claims to refer to.
-  pub readonly dictionary: ProofOnly<List<Str>>,
+  pub readonly dictionary: ProofOnly<List<Entry>>,
+
+  // The items that the user gave, without the whitespace around them, for claims to refer to.
   pub readonly link_list: ProofOnly<List<Str>>,
   pub readonly drop_list: ProofOnly<List<Str>>,
   pub readonly ending_list: ProofOnly<List<Str>>,
@@ -28,10 +30,6 @@ pub type Lexicon {
   claim are_needles_for(@endings.texts, @ending_list)
   claim has_stems_of(@dropped, @parts.texts, @drop_list)
   claim every stem: Text { @stems.texts.has(stem) == @dropped.has(stem) }
-  claim adds_no_line_feed(@dropped, @parts.texts)
-  claim if has_no_line_feed(@dictionary) {
-    every text in @parts.texts { not text.has('\n') }
-  }
 
 // Whether `text` is a whole or shortened part, or a link or an ending on its list, whatever its
 // case.
@@ -72,11 +70,6 @@ pub spec fn Lexicon.is_extension_of(self, plain: Lexicon) -> Bool {
     and plain.ending_list.size == 0
 }
 
-// This holds for entries that come from the lines of a file.
-pub spec fn has_no_line_feed(entries: [Str]) -> Bool {
-  every entry in entries { not entry.has('\n') }
-}
-
 // Whether the byte-for-byte search reports every match. This is only tested, in search.tests.
 pub spec fn Lexicon.search_misses_nothing(self) -> Bool {
   @parts.misses_nothing()
@@ -85,28 +78,27 @@ pub spec fn Lexicon.search_misses_nothing(self) -> Bool {
     and @stems.misses_nothing()
 }
 
-// Whitespace around an entry is dropped, and blank or repeated entries are ignored.
+// Whitespace around a list's item is dropped. Blank or repeated entries and items are ignored.
 pub fn Lexicon.new(
-  parts: [Text],
+  parts: [Entry],
   links: [Text],
   drops: [Text] = [],
   endings: [Text] = [],
 ) -> Lexicon {
-  claim if succeeds { result.dictionary == parts.map(part => unicode.trim(part)) }
+  claim if succeeds { result.dictionary == parts }
   claim if succeeds { result.link_list == links.map(link => unicode.trim(link)) }
   claim if succeeds { result.drop_list == drops.map(item => unicode.trim(item)) }
   claim if succeeds {
     result.ending_list == endings.map(ending => unicode.trim(ending))
   }
 
-  dictionary = parts.map(part => unicode.trim(part))
   link_list = links.map(link => unicode.trim(link))
   drop_list = drops.map(item => unicode.trim(item))
   ending_list = endings.map(ending => unicode.trim(ending))
-  whole_parts = needles_for(dictionary)
+  whole_parts = needles_for(parts)
   dropped = shorten(whole_parts.texts, drop_list)
   Lexicon {
-    dictionary: proof_only(dictionary),
+    dictionary: proof_only(parts),
     link_list: proof_only(link_list),
     drop_list: proof_only(drop_list),
     ending_list: proof_only(ending_list),
@@ -121,9 +113,6 @@ pub fn Lexicon.new(
 // multi_search's own `ignore_case` only knows ASCII, so both entries and words are folded here.
 fn needles_for(entries: [Str]) -> Needles {
   claim if succeeds { are_needles_for(result.texts, entries) }
-  claim if succeeds and has_no_line_feed(entries) {
-    every text in result.texts { not text.has('\n') }
-  }
 
   var folded = entries.map(entry => unicode.fold_simple(entry))
   folded.retain(entry => not entry.is_empty())
@@ -133,18 +122,16 @@ fn needles_for(entries: [Str]) -> Needles {
 // Returns the stems of the folded `entries`, each with the first of `drops` that restores it.
 fn shorten(entries: [Text], drops: [Str]) -> Map<Text, Text> {
   claim has_stems_of(result, entries, drops)
-  claim adds_no_line_feed(result, entries)
 
   var dropped = Map<Text, Text>()
   for at, item in drops {
-    invariant has_stems_of(dropped, entries, drops[..at]) and adds_no_line_feed(dropped, entries)
+    invariant has_stems_of(dropped, entries, drops[..at])
 
     if item.is_empty() { continue }
     suffix = unicode.fold_simple(item)
     spec before = dropped
     for done, entry in entries {
       invariant has_added_stems(dropped, before, item, entries[..done])
-      invariant adds_no_line_feed(dropped, entries)
 
       stem = entry.strip_suffix(suffix) else continue
       if stem.char_count() >= min_stem_letters and not dropped.has(stem) { dropped[stem] = item }
@@ -158,7 +145,9 @@ fn shorten(entries: [Text], drops: [Str]) -> Map<Text, Text> {
 pub fn Lexicon.dropped_from(self, text: Str) -> Str {
   proved require @lists(:shortened, text)
   claim @first_restorer(text) == some(result)
-  claim if has_no_line_feed(@dictionary) { not result.has('\n') }
+
+  // The letters are the end of an entry, whatever the list holds.
+  claim not result.has('\n')
 
   proof shortened_is_stem(self, text)
   @dropped[unicode.fold_simple(text)]

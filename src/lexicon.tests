@@ -18,7 +18,7 @@ test "an entry may be both a part and a link" {
 }
 
 test "an entry that's repeated, in any case, is found once" {
-  lexicon = Lexicon(["rat", "Rat", "wahl", " RAT", "rat"], ["s", "S", "s"])
+  lexicon = Lexicon(["rat", "Rat", "wahl", lines.entry(" RAT"), "rat"], ["s", "S", "s"])
   expect lexicon.find_in("rats")
     == [Piece { kind: :part, start: 0, end: 3 }, Piece { kind: :link, start: 3, end: 4 }]
 }
@@ -58,7 +58,7 @@ test "text isn't normalized" {
 }
 
 test "blank entries, and whitespace around an entry, are ignored" {
-  lexicon = Lexicon(["", " rat\t", "\u{a0}"], [" "])
+  lexicon = Lexicon(["", " rat\t", "\u{a0}"].map(line => lines.entry(line)), [" "])
   expect lexicon.find_in("a rat") == [Piece { kind: :part, start: 2, end: 5 }]
   expect Lexicon([], []).find_in("rat").is_empty()
 }
@@ -69,7 +69,7 @@ test "a shortened part keeps three characters, whatever their size" {
 }
 
 test "dropped letters are the first item that restores an entry, in its first spelling" {
-  entries: List<Text> = ["Miete", "mieten", "Maß", "Gruß", "Gruße"]
+  entries: List<Entry> = ["Miete", "mieten", "Maß", "Gruß", "Gruße"]
   expect Lexicon(entries, [], drops: ["n", " En ", "e", "en"]).dropped_from("MIET") == "En"
   expect Lexicon(entries, [], drops: ["", "E", "en", "e"]).dropped_from("Miet") == "E"
   expect Lexicon(entries, [], drops: ["ẞ", "ße"]).dropped_from("Gru") == "ẞ"
@@ -84,14 +84,14 @@ table Letter | text: Str  | family: Int {
   capital_a  | "Ⱥ"        | 1
 }
 
-type Entry = List<Letter> where 1 <= it.size <= 3
+type ShortText = List<Letter> where 1 <= it.size <= 3
 
 fn spelled(letters: [Letter]) -> Text { letters.map(letter => letter.text).join("") }
 fn families(letters: [Letter]) -> List<Int> { letters.map(letter => letter.family) }
 
 test "finds just what trying every stretch of the word finds, once each" (
-  parts: List<Entry>,
-  links: List<Entry>,
+  parts: List<ShortText>,
+  links: List<ShortText>,
   word: List<Letter>,
 ) {
   var expected = Set<Piece>()
@@ -115,8 +115,11 @@ test "finds just what trying every stretch of the word finds, once each" (
   expect found.size == expected.size
 }
 
-test "an entry of any letters is found in itself" (entry: Text) {
-  word = unicode.trim(entry)
+test "a link of any letters is found in itself, and so is any entry" (text: Text) {
+  word = unicode.trim(text)
   if word.is_empty() { return }
-  expect Lexicon([entry], []).find_in(word) == [Piece { kind: :part, start: 0, end: word.size }]
+  expect Lexicon([], [text]).find_in(word) == [Piece { kind: :link, start: 0, end: word.size }]
+  if Entry.of(word) is some(entry) {
+    expect Lexicon([entry], []).find_in(word) == [Piece { kind: :part, start: 0, end: word.size }]
+  }
 }

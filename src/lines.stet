@@ -27,6 +27,10 @@ pub proof fn leading_mark_changes_nothing(line: Str, marked: Str) {
   claim content(marked) == content(line)
 }
 
+// An entry of a dictionary, which may be blank. It holds neither separator of the output, where a
+// line feed ends each answer and `--entries` puts a tab between entries.
+pub type Entry = Text where not it.has('\n') and not it.has('\t')
+
 // Why a line of a dictionary is refused.
 pub table Damage | complaint: LogLine {
   not_utf8       | "isn't UTF-8"
@@ -47,13 +51,12 @@ pub spec fn lists_entry(line: [u8], entry: Str) -> Bool {
   entry == unicode.trim(after_marks(text)) and is_undamaged(entry)
 }
 
-// Returns the entry on a line of a dictionary, which may be blank. A NUL suggests UTF-16, a tab
+// Returns the entry on a line of a dictionary. A NUL suggests UTF-16, a tab
 // a second column, a CR old line endings and a mark two files that were joined, and each would
 // silently lose entries.
-pub fn entry(line: [u8]) -> Str {
+pub fn entry(line: [u8]) -> Entry {
+  proved require not line.has('\n')
   claim if succeeds { lists_entry(line, result) }
-  claim if succeeds and not line.has('\n') { not result.has('\n') }
-  claim if succeeds { not result.has('\t') }
   claim if fails {
     every other: Text { not lists_entry(line, other) }
   }

@@ -10,9 +10,8 @@ import io
 import system
 import unicode
 import ./answers { View }
-import ./entry_view { has_no_tab }
-import ./lexicon { Lexicon, has_no_line_feed }
-import ./lines
+import ./lexicon { Lexicon }
+import ./lines { Entry }
 import ./search
 import ./spellings { Spellings }
 
@@ -43,7 +42,7 @@ Options is cli.Cli {
 type DamagedDictionary { file: Text, line_number: Int, damage: lines.Damage }
 type ListNotUtf8 { option: Text }
 
-fn read_dictionary(path: Path) -> List<Text> {
+fn read_dictionary(path: Path) -> List<Entry> {
   // Unless it fails, the file is read to its end, and no line's entry is left out.
   claim before io.Reader.read_line(reader, _) { reader.name == path.display() }
   claim if succeeds { last io.Reader.read_line returned none }
@@ -62,12 +61,6 @@ fn read_dictionary(path: Path) -> List<Text> {
     }
   }
 
-  // No entry has a line feed, which dropped letters could otherwise bring into an answer, or a
-  // tab, which `--entries` puts between entries.
-  claim if succeeds {
-    every entry in result { not entry.has('\n') and not entry.has('\t') }
-  }
-
   // It gives up just on a failed read or a damaged line, and has no other way to use up the file.
   claim fails == (io.reader failed _ or io.Reader.read_line failed _ or lines.entry failed _)
   claim before lines.entry(judged) {
@@ -77,7 +70,7 @@ fn read_dictionary(path: Path) -> List<Text> {
   claim never uses files except [io.reader, io.Reader.read_line]
   claim never uses Stdin except [io.Reader.read_line]
 
-  var input = io.reader(path), entries = List<Text>()
+  var input = io.reader(path), entries = List<Entry>()
   while input.read_line() is some(line) {
     entry = lines.entry(line) catch damage {
       fail DamagedDictionary { file: path.display(), line_number: entries.size + 1, damage }
@@ -89,25 +82,21 @@ fn read_dictionary(path: Path) -> List<Text> {
   entries
 }
 
-fn read_dictionaries(files: [cli.File]) -> List<Text> {
+fn read_dictionaries(files: [cli.File]) -> List<Entry> {
   // Unless it fails, each file is read in turn, and the result has just the entries of them all.
   claim before read_dictionary(path) {
     files.get(read_dictionary.calls.size) is some(file) and identical(path, file.path())
   }
 
-  claim if succeeds {
-    every entry in result { not entry.has('\n') and not entry.has('\t') }
-  }
-
   claim fails == (read_dictionary failed _)
   claim if succeeds { read_dictionary.calls.size == files.size }
   claim if succeeds {
-    every entry: Text {
+    every entry: Entry {
       result.has(entry) == any read_dictionary returned listed { listed.has(entry) }
     }
   }
 
-  var entries = List<Text>()
+  var entries = List<Entry>()
   for file in files { entries.append(read_dictionary(file.path())) }
   entries
 }
@@ -144,7 +133,6 @@ fn split_lines(
   edit input: io.Reader,
   print: fn([u8]) fails io.Error,
 ) -> Bool {
-  proved require has_no_line_feed(lexicon.dictionary) and has_no_tab(lexicon.dictionary)
   proved require view.suits(lexicon)
   claim before print_line(answer, _) {
     last io.Reader.read_line returned some(line) and is_answer_to(line, answer, lexicon, view)
@@ -185,7 +173,7 @@ fn run(options: Options) -> u8 {
   claim before split_lines(lexicon, _, _, _) {
     last read_dictionaries(files) returned listed
       and identical(files, options.dictionaries)
-      and lexicon.dictionary == listed.map(entry => unicode.trim(entry))
+      and lexicon.dictionary == listed
   }
 
   // Entries are shown just if the user asked for them.

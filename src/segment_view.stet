@@ -1,13 +1,11 @@
 // Shows a split as all of its segments, as in "Hilf[e] + (s) + mittel + {n}".
-import ./lexicon { Lexicon, has_no_line_feed }
+import ./lexicon { Lexicon }
 import ./rules { Segment, letters_of }
 
 pub fn write(segments: [Segment], lexicon: Lexicon) -> Text {
   proved require every segment in segments { lexicon.lists(segment.kind, segment.text) }
   claim result.bytes == written(segments, lexicon)
-  claim if not letters_of(segments).has('\n') and has_no_line_feed(lexicon.dictionary) {
-    not result.has('\n')
-  }
+  claim if not letters_of(segments).has('\n') { not result.has('\n') }
 
   segments.map(segment => label(segment, lexicon)).join(" + ")
 }

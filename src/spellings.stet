@@ -1,9 +1,10 @@
 // Finds how the dictionary spells an entry, given its letters in any case.
 import unicode
+import ./lines { Entry }
 
 pub type Spellings {
-  // The entries that the user gave, without the whitespace around them, for claims to refer to.
-  pub readonly dictionary: ProofOnly<List<Str>>,
+  // The entries that the user gave, for claims to refer to.
+  pub readonly dictionary: ProofOnly<List<Entry>>,
   by_folded: Map<Text, Text>,
 }
   claim has_spellings_of(@by_folded, @dictionary)
@@ -55,12 +56,11 @@ fn rank(entry: Str) -> (Bool, Str) {
   (lacks_lowercase, entry)
 }
 
-// Whitespace around an entry is dropped. Of the entries that differ only in case, the one with the
-// lowest rank is kept, so that the order of the dictionaries never changes an answer.
-pub fn Spellings.new(entries: [Text]) -> Spellings {
-  claim result.dictionary == entries.map(entry => unicode.trim(entry))
+// Of the entries that differ only in case, the one with the lowest rank is kept, so that the order
+// of the dictionaries never changes an answer.
+pub fn Spellings.new(dictionary: [Entry]) -> Spellings {
+  claim result.dictionary == dictionary
 
-  dictionary = entries.map(entry => unicode.trim(entry))
   var by_folded = Map<Text, Text>()
   for at, entry in dictionary {
     invariant has_spellings_of(by_folded, dictionary[..at])

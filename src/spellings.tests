@@ -1,5 +1,5 @@
 test "an entry is spelled as the dictionary spells it, whatever case it's asked for in" {
-  spellings = Spellings(["Tür", "iPhone", "Straße", "ΟΔΟΣ", "\u{a0}New York\t"])
+  spellings = Spellings(["Tür", "iPhone", "Straße", "ΟΔΟΣ", lines.entry("\u{a0}New York\t")])
   expect spellings.entry_for(each("Tür", "tür", "TÜR")) == "Tür"
   expect spellings.entry_for("IPHONE") == "iPhone"
   expect spellings.entry_for("STRAẞE") == "Straße"
@@ -33,7 +33,7 @@ test "otherwise the first by code points is kept, in either order" {
 }
 
 test "entries that differ in more than case stay apart" {
-  entries: List<Text> = ["Maße", "Masse", "I", "ı", "t\u{fc}r", "tu\u{308}r"]
+  entries: List<Entry> = ["Maße", "Masse", "I", "ı", "t\u{fc}r", "tu\u{308}r"]
   spellings = Spellings(entries)
   for entry in entries { expect spellings.entry_for(entry) == entry }
 }

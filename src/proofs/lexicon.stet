@@ -86,11 +86,6 @@ spec fn has_added_stems(
   }
 }
 
-// Dropped letters are the end of an entry, so they only have a line feed if an entry does.
-spec fn adds_no_line_feed(dropped: Map<Text, Text>, entries: [Text]) -> Bool {
-  (any entry in entries { entry.has('\n') }) or every _, item in dropped { not item.has('\n') }
-}
-
 // Whether `piece` covers whole letters of the word, and those fold to one of the needles.
 spec fn folds_to_needle(word: Str, piece: Piece, needles: Needles) -> Bool {
   word.is_boundary(piece.start) and word.is_boundary(piece.end) and any needle in needles.texts {
