@@ -5,7 +5,7 @@ fn german(word: Str) -> Text {
   parts: List<lines.Entry> = [
     "Stadt", "Rat", "Wahl", "wach", "Wachs", "Stube", "Tube", "Sonne", "Öl",
   ]
-  describe(Lexicon(parts, ["s", "n", "en"]), word)
+  describe(:segments(Lexicon(parts, ["s", "n", "en"])), word)
 }
 
 test "a split keeps the word's own spelling, and has its links in parentheses" {
@@ -126,8 +126,13 @@ fn in_small(entry: [Letter]) -> Text { entry.map(letter => letter.small).join(""
 fn in_capitals(entry: [Letter]) -> Text { entry.map(letter => letter.capital).join("") }
 
 fn lexicon_of(lists: Lists) -> Lexicon {
+  lexicon_with(lists.parts.map(entry => in_small(entry)), lists)
+}
+
+// `dictionary` is the parts of `lists`, in any case and order.
+fn lexicon_with(dictionary: [lines.Entry], lists: Lists) -> Lexicon {
   Lexicon(
-    lists.parts.map(entry => in_small(entry)),
+    copy dictionary,
     lists.links.map(entry => in_capitals(entry)),
     lists.drops.map(entry => in_capitals(entry)),
     lists.endings.map(entry => in_capitals(entry)),
@@ -138,7 +143,7 @@ fn unbounded(entries: [Entry]) -> List<List<Letter>> { entries.map(entry => copy
 
 test "matches a model that tries every split" (word: Word, parts: Entries, links: Entries) {
   lists = Lists { parts: unbounded(parts), links: unbounded(links) }
-  expect describe(lexicon_of(lists), written(word)) == modeled(word, lists)
+  expect describe(:segments(lexicon_of(lists)), written(word)) == modeled(word, lists)
 }
 
 test "matches the model with dropped letters and endings" (
@@ -155,7 +160,7 @@ test "matches the model with dropped letters and endings" (
     endings: unbounded(endings),
   }
 
-  expect describe(lexicon_of(lists), written(word)) == modeled(word, lists)
+  expect describe(:segments(lexicon_of(lists)), written(word)) == modeled(word, lists)
 }
 
 // Returns the items whose bits are set in `mask`.
@@ -177,7 +182,7 @@ test "matches the model on every word of six letters, for many small dictionarie
   lexicon = lexicon_of(lists)
   for bits in 0..64 {
     word = List.filled_by(6, at => (Letter.all[(bits >> at) % 2], at % 3 == 0))
-    expect describe(lexicon, written(word)) == modeled(word, lists)
+    expect describe(:segments(lexicon), written(word)) == modeled(word, lists)
   }
 }
 
@@ -211,7 +216,8 @@ test "matches the model on long words, and the new lists only change an answer t
     (lexicon, plain) = (lexicon_of(lists), lexicon_of(Lists { parts, links }))
     for letters in random_entries(edit rng, 25, 4, 14) {
       word = letters.map(letter => (letter, rng.below(2) == 0))
-      (answer, before) = (describe(lexicon, written(word)), describe(plain, written(word)))
+      (answer, before) =
+        (describe(:segments(lexicon), written(word)), describe(:segments(plain), written(word)))
       expect answer == modeled(word, lists)
       expect answer == before
         or before.starts_with(marker)
@@ -265,11 +271,12 @@ test "shows the entries of the model's parts, however the dictionary is spelled 
 
     var entries: List<lines.Entry> = dictionary.map(entry => entry.text)
     rng.shuffle(edit entries)
-    (lexicon, view) = (lexicon_of(lists), View.entries(Spellings(entries)))
+    lexicon = lexicon_with(entries, lists)
+    view = View.entries(Spellings(lexicon))
     for letters in random_entries(edit rng, 25, 4, 14) {
       word = in_random_case(edit rng, letters)
-      expect describe(lexicon, written(word), view) == modeled_entries(word, lists, dictionary)
-      splits.push(describe(lexicon, written(word)))
+      expect describe(view, written(word)) == modeled_entries(word, lists, dictionary)
+      splits.push(describe(:segments(lexicon), written(word)))
     }
   }
 

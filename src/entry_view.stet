@@ -3,18 +3,18 @@ import ./lexicon { Lexicon }
 import ./rules { Segment, is_part }
 import ./spellings { Spellings, hides_ordinary_spelling, spelling_of }
 
-pub fn write(segments: [Segment], lexicon: Lexicon, spellings: Spellings) -> Text {
-  proved require every segment in segments { lexicon.lists(segment.kind, segment.text) }
+pub fn write(segments: [Segment], spellings: Spellings) -> Text {
+  proved require every segment in segments { spellings.lexicon.lists(segment.kind, segment.text) }
   proved require any segment in segments { is_part(segment) }
-  proved require spellings.dictionary == lexicon.dictionary
-  claim result.bytes == written(segments, lexicon)
-  claim shows_only_entries(result, lexicon.dictionary)
+  claim result.bytes == written(segments, spellings.lexicon)
+  claim shows_only_entries(result, spellings.lexicon.dictionary)
   claim result.size > 0 and not result.has('\n')
 
   parts = segments.filter(segment => segment.kind.is_part)
   prove parts == segments.filter(segment => is_part(segment))
-  entries = parts.map(part => entry_for(part, lexicon, spellings))
-  prove entries.map(entry => entry.bytes) == parts.map(part => entry_of(part, lexicon).bytes)
+  entries = parts.map(part => entry_for(part, spellings))
+  prove entries.map(entry => entry.bytes)
+    == parts.map(part => entry_of(part, spellings.lexicon).bytes)
 
   // No entry has a tab of its own, so cutting the line at its tabs gives the entries back.
   prove entries.map(entry => entry.bytes).join("\t").parts('\t')
@@ -24,14 +24,13 @@ pub fn write(segments: [Segment], lexicon: Lexicon, spellings: Spellings) -> Tex
 }
 
 // Returns the dictionary's entry for a whole or shortened part.
-fn entry_for(part: Segment, lexicon: Lexicon, spellings: Spellings) -> Text {
-  proved require part.kind.is_part and lexicon.lists(part.kind, part.text)
-  proved require spellings.dictionary == lexicon.dictionary
-  claim result == entry_of(part, lexicon)
-  claim result.size > 0 and lexicon.dictionary.has(result)
-  claim not hides_ordinary_spelling(result, lexicon.dictionary)
+fn entry_for(part: Segment, spellings: Spellings) -> Text {
+  proved require part.kind.is_part and spellings.lexicon.lists(part.kind, part.text)
+  claim result == entry_of(part, spellings.lexicon)
+  claim result.size > 0 and spellings.lexicon.dictionary.has(result)
+  claim not hides_ordinary_spelling(result, spellings.lexicon.dictionary)
 
-  dropped = if part.kind is :shortened { lexicon.dropped_from(part.text) } else { "" }
+  dropped = if part.kind is :shortened { spellings.lexicon.dropped_from(part.text) } else { "" }
   spellings.entry_for("{part.text}{dropped}")
 }
 

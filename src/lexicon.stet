@@ -12,7 +12,8 @@ import ./search { Needles, Span }
 const min_stem_letters = 3
 
 pub type Lexicon {
-  pub readonly dictionary: ProofOnly<List<Entry>>,
+  // The entries of all the dictionaries. Nothing else keeps a list of them.
+  pub readonly dictionary: List<Entry>,
 
   // The items that the user gave, without the whitespace around them, for claims to refer to.
   pub readonly link_list: ProofOnly<List<Str>>,
@@ -80,12 +81,12 @@ pub spec fn Lexicon.search_misses_nothing(self) -> Bool {
 
 // Whitespace around a list's item is dropped. Blank or repeated entries and items are ignored.
 pub fn Lexicon.new(
-  parts: [Entry],
+  take dictionary: List<Entry>,
   links: [Text],
   drops: [Text] = [],
   endings: [Text] = [],
 ) -> Lexicon {
-  claim if succeeds { result.dictionary == parts }
+  claim if succeeds { result.dictionary == old dictionary }
   claim if succeeds { result.link_list == links.map(link => unicode.trim(link)) }
   claim if succeeds { result.drop_list == drops.map(item => unicode.trim(item)) }
   claim if succeeds {
@@ -95,14 +96,14 @@ pub fn Lexicon.new(
   link_list = links.map(link => unicode.trim(link))
   drop_list = drops.map(item => unicode.trim(item))
   ending_list = endings.map(ending => unicode.trim(ending))
-  whole_parts = needles_for(parts)
-  dropped = shorten(whole_parts.texts, drop_list)
+  parts = needles_for(dictionary)
+  dropped = shorten(parts.texts, drop_list)
   Lexicon {
-    dictionary: proof_only(parts),
+    dictionary,
     link_list: proof_only(link_list),
     drop_list: proof_only(drop_list),
     ending_list: proof_only(ending_list),
-    parts: whole_parts,
+    parts,
     links: needles_for(link_list),
     endings: needles_for(ending_list),
     stems: Needles(dropped.keys()),

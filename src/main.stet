@@ -112,12 +112,12 @@ fn parse_list(option: Str, arguments: [Text]) -> List<Text> {
 
 // Whether `answer` is what a line of words should get back. No real line is too long for `utf8`,
 // but a proof's lists have no limit.
-spec fn is_answer_to(line: [u8], answer: [u8], lexicon: Lexicon, view: View) -> Bool {
+spec fn is_answer_to(line: [u8], answer: [u8], view: View) -> Bool {
   if line.size > Size.max_items() { return false }
   text = line.utf8() else return answer == "? ".bytes + line
   word = unicode.trim(lines.after_marks(text))
   if word.is_empty() { return answer.size == 0 }
-  answers.is_answer_for(answer, lexicon, word, view)
+  answers.is_answer_for(answer, view, word)
 }
 
 // Claims can't name a callback's calls, so all output has to go through here.
@@ -127,15 +127,9 @@ fn print_line(answer: [u8], print: fn([u8]) fails io.Error) {
 }
 
 // Prints one line for each line of the input, and returns whether all of them were UTF-8.
-fn split_lines(
-  lexicon: Lexicon,
-  view: View,
-  edit input: io.Reader,
-  print: fn([u8]) fails io.Error,
-) -> Bool {
-  proved require view.suits(lexicon)
+fn split_lines(view: View, edit input: io.Reader, print: fn([u8]) fails io.Error) -> Bool {
   claim before print_line(answer, _) {
-    last io.Reader.read_line returned some(line) and is_answer_to(line, answer, lexicon, view)
+    last io.Reader.read_line returned some(line) and is_answer_to(line, answer, view)
   }
 
   claim before print_line(answer, _) { not answer.has('\n') }
@@ -156,7 +150,7 @@ fn split_lines(
     if line.utf8() is some(text) {
       word = lines.content(text)
       prove not word.has('\n')
-      print_line(if word.is_empty() { "" } else { answers.describe(lexicon, word, view) }, print)
+      print_line(if word.is_empty() { "" } else { answers.describe(view, word) }, print)
     } else {
       // One damaged line shouldn't cost an indexer the rest of its list.
       Log.line("decompound: line {line_number} of the words isn't UTF-8")
@@ -170,24 +164,24 @@ fn split_lines(
 
 fn run(options: Options) -> u8 {
   // No word is split until the dictionaries have been read, and then it's by just their entries.
-  claim before split_lines(lexicon, _, _, _) {
+  claim before split_lines(shown, _, _) {
     last read_dictionaries(files) returned listed
       and identical(files, options.dictionaries)
-      and lexicon.dictionary == listed
+      and shown.lexicon().dictionary == listed
   }
 
   // Entries are shown just if the user asked for them.
-  claim before split_lines(_, shown, _, _) { (shown is :entries(_)) == options.shows_entries }
+  claim before split_lines(shown, _, _) { (shown is :entries(_)) == options.shows_entries }
 
   var input = io.reader_or_stdin(options.words?.path())
   links = parse_list("--links", options.links)
   drops = parse_list("--drop", options.drops)
   endings = parse_list("--endings", options.endings)
-  entries = read_dictionaries(options.dictionaries)
-  lexicon = Lexicon(entries, links, drops, endings)
-  view: View = if options.shows_entries { :entries(Spellings(entries)) } else { :segments }
+  dictionary = read_dictionaries(options.dictionaries)
+  lexicon = Lexicon(dictionary, links, drops, endings)
+  view: View = if options.shows_entries { :entries(Spellings(lexicon)) } else { :segments(lexicon) }
   var is_all_text = true
-  io.with_stdout(print => { is_all_text = split_lines(lexicon, view, edit input, print) })
+  io.with_stdout(print => { is_all_text = split_lines(view, edit input, print) })
   if is_all_text { 0 } else { 1 }
 }
 

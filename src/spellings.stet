@@ -1,13 +1,10 @@
 // Finds how the dictionary spells an entry, given its letters in any case.
 import unicode
-import ./lines { Entry }
+import ./lexicon { Lexicon }
 
-pub type Spellings {
-  // The entries that the user gave, for claims to refer to.
-  pub readonly dictionary: ProofOnly<List<Entry>>,
-  by_folded: Map<Text, Text>,
-}
-  claim has_spellings_of(@by_folded, @dictionary)
+// An index of one lexicon's entries. It's apart from the lexicon because only `--entries` needs it.
+pub type Spellings { pub readonly lexicon: read Lexicon, by_folded: Map<Text, Text> }
+  claim has_spellings_of(@by_folded, @lexicon.dictionary)
 
 // "ª" and "ʰ" don't count, since they stay as they are in a word that's written in capitals.
 spec fn has_lowercase_letter(entry: Str) -> Bool {
@@ -58,26 +55,26 @@ fn rank(entry: Str) -> (Bool, Str) {
 
 // Of the entries that differ only in case, the one with the lowest rank is kept, so that the order
 // of the dictionaries never changes an answer.
-pub fn Spellings.new(dictionary: [Entry]) -> Spellings {
-  claim result.dictionary == dictionary
+pub fn Spellings.new(lexicon: Lexicon) -> Spellings {
+  claim identical(result.lexicon, lexicon)
 
   var by_folded = Map<Text, Text>()
-  for at, entry in dictionary {
-    invariant has_spellings_of(by_folded, dictionary[..at])
+  for at, entry in lexicon.dictionary {
+    invariant has_spellings_of(by_folded, lexicon.dictionary[..at])
 
     folded = unicode.fold_simple(entry)
     if by_folded.get(folded) is some(kept) and rank(kept) <= rank(entry) { continue }
     by_folded[folded] = entry
   }
 
-  Spellings { dictionary: proof_only(dictionary), by_folded }
+  Spellings { lexicon, by_folded }
 }
 
 pub fn Spellings.entry_for(self, text: Str) -> Str {
-  proved require any entry in @dictionary { unicode.folded(entry) == unicode.folded(text) }
-  claim spelling_of(text, @dictionary) == some(result)
-  claim @dictionary.has(result) and unicode.folded(result) == unicode.folded(text)
-  claim not hides_ordinary_spelling(result, @dictionary)
+  proved require any entry in @lexicon.dictionary { unicode.folded(entry) == unicode.folded(text) }
+  claim spelling_of(text, @lexicon.dictionary) == some(result)
+  claim @lexicon.dictionary.has(result) and unicode.folded(result) == unicode.folded(text)
+  claim not hides_ordinary_spelling(result, @lexicon.dictionary)
 
   @by_folded[unicode.fold_simple(text)]
 }

@@ -1,5 +1,8 @@
+import ./lines { Entry }
+
 test "an entry is spelled as the dictionary spells it, whatever case it's asked for in" {
-  spellings = Spellings(["Tür", "iPhone", "Straße", "ΟΔΟΣ", lines.entry("\u{a0}New York\t")])
+  lexicon = Lexicon(["Tür", "iPhone", "Straße", "ΟΔΟΣ", lines.entry("\u{a0}New York\t")], [])
+  spellings = Spellings(lexicon)
   expect spellings.entry_for(each("Tür", "tür", "TÜR")) == "Tür"
   expect spellings.entry_for("IPHONE") == "iPhone"
   expect spellings.entry_for("STRAẞE") == "Straße"
@@ -9,8 +12,8 @@ test "an entry is spelled as the dictionary spells it, whatever case it's asked 
 
 fn expect_to_beat(winner: Str, loser: Str) {
   for text in [winner, loser] {
-    expect Spellings([winner, loser]).entry_for(text) == winner
-    expect Spellings([loser, winner]).entry_for(text) == winner
+    expect Spellings(Lexicon([winner, loser], [])).entry_for(text) == winner
+    expect Spellings(Lexicon([loser, winner], [])).entry_for(text) == winner
   }
 }
 
@@ -34,6 +37,7 @@ test "otherwise the first by code points is kept, in either order" {
 
 test "entries that differ in more than case stay apart" {
   entries: List<Entry> = ["Maße", "Masse", "I", "ı", "t\u{fc}r", "tu\u{308}r"]
-  spellings = Spellings(entries)
+  lexicon = Lexicon(entries, [])
+  spellings = Spellings(lexicon)
   for entry in entries { expect spellings.entry_for(entry) == entry }
 }

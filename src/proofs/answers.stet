@@ -5,50 +5,50 @@ part of answers
 
 // A word that's split without dropped letters or endings keeps its answer, unless they save parts.
 pub proof fn changes_only_save_parts(
-  plain: Lexicon,
-  full: Lexicon,
+  plain: View,
+  full: View,
   word: Str,
-  view: View,
   before: [u8],
   after: [u8],
 ) {
-  require full.is_extension_of(plain), plain.search_misses_nothing(), full.search_misses_nothing()
-  require shows_best_split(before, plain, word, view)
-  require shows_best_split(after, full, word, view) or shows_no_split(after, full, word)
-  claim after == before or shows_fewer_parts(after, full, plain, word, view)
+  require adds_only_changes(full, plain)
+  require plain.lexicon().search_misses_nothing(), full.lexicon().search_misses_nothing()
+  require shows_best_split(before, plain, word)
+  require shows_best_split(after, full, word) or shows_no_split(after, full.lexicon(), word)
+  claim after == before or shows_fewer_parts(after, full, plain.lexicon(), word)
 
   prove every segments: List<Segment> {
-    is_valid(segments, plain, word)
-      == (is_valid(segments, full, word) and change_count(segments) == 0)
+    is_valid(segments, plain.lexicon(), word)
+      == (is_valid(segments, full.lexicon(), word) and change_count(segments) == 0)
   } by {
-    plain_splits_have_no_changes(segments, plain, full, word)
+    plain_splits_have_no_changes(segments, plain.lexicon(), full.lexicon(), word)
   }
 
   prove every a: List<Segment> {
     every b: List<Segment> {
-      if is_valid(a, plain, word)
-          and is_valid(b, plain, word)
+      if is_valid(a, plain.lexicon(), word)
+          and is_valid(b, plain.lexicon(), word)
           and is_as_good_as(a, b)
           and is_as_good_as(b, a) {
-        written(a, plain, view) == written(b, full, view)
+        written(a, plain) == written(b, full)
       }
     }
   } by {
-    best_split_is_unique(a, b, plain, full, word, view)
+    best_split_is_unique(a, b, plain, full, word)
   }
 }
 
+// Whether the views differ only in that `plain` has no letters to drop and no endings.
+spec fn adds_only_changes(full: View, plain: View) -> Bool {
+  full.lexicon().is_extension_of(plain.lexicon())
+    and (full is :entries(_)) == (plain is :entries(_))
+}
+
 // Whether `answer` shows a split with fewer parts than any that `plain` allows.
-spec fn shows_fewer_parts(
-  answer: [u8],
-  full: Lexicon,
-  plain: Lexicon,
-  word: Str,
-  view: View,
-) -> Bool {
+spec fn shows_fewer_parts(answer: [u8], full: View, plain: Lexicon, word: Str) -> Bool {
   any chosen: List<Segment> {
-    is_valid(chosen, full, word)
-      and answer == written(chosen, full, view)
+    is_valid(chosen, full.lexicon(), word)
+      and answer == written(chosen, full)
       and every other: List<Segment> {
         if is_valid(other, plain, word) { part_count(chosen) < part_count(other) }
       }
@@ -77,17 +77,11 @@ proof fn preferences_fix_segments(a: [Segment], b: [Segment]) {
   if a.size > 0 { preferences_fix_segments(a[1..], b[1..]) }
 }
 
-proof fn best_split_is_unique(
-  a: [Segment],
-  b: [Segment],
-  plain: Lexicon,
-  full: Lexicon,
-  word: Str,
-  view: View,
-) {
-  require full.is_extension_of(plain), is_valid(a, plain, word), is_valid(b, plain, word)
+proof fn best_split_is_unique(a: [Segment], b: [Segment], plain: View, full: View, word: Str) {
+  require adds_only_changes(full, plain)
+  require is_valid(a, plain.lexicon(), word), is_valid(b, plain.lexicon(), word)
   require is_as_good_as(a, b), is_as_good_as(b, a)
-  claim written(a, plain, view) == written(b, full, view)
+  claim written(a, plain) == written(b, full)
 
   preferences_fix_segments(a, b)
 }
