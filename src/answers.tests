@@ -1,11 +1,9 @@
 import random
-import ./lines
+import ./lexicon { lexicon_from }
 
 fn german(word: Str) -> Text {
-  parts: List<lines.Entry> = [
-    "Stadt", "Rat", "Wahl", "wach", "Wachs", "Stube", "Tube", "Sonne", "Öl",
-  ]
-  describe(:segments(Lexicon(parts, ["s", "n", "en"])), word)
+  parts: List<Text> = ["Stadt", "Rat", "Wahl", "wach", "Wachs", "Stube", "Tube", "Sonne", "Öl"]
+  describe(:segments(lexicon_from(parts, ["s", "n", "en"])), word)
 }
 
 test "a split keeps the word's own spelling, and has its links in parentheses" {
@@ -130,9 +128,9 @@ fn lexicon_of(lists: Lists) -> Lexicon {
 }
 
 // `dictionary` is the parts of `lists`, in any case and order.
-fn lexicon_with(dictionary: [lines.Entry], lists: Lists) -> Lexicon {
-  Lexicon(
-    copy dictionary,
+fn lexicon_with(dictionary: [Text], lists: Lists) -> Lexicon {
+  lexicon_from(
+    dictionary,
     lists.links.map(entry => in_capitals(entry)),
     lists.drops.map(entry => in_capitals(entry)),
     lists.endings.map(entry => in_capitals(entry)),
@@ -233,7 +231,7 @@ test "matches the model on long words, and the new lists only change an answer t
 }
 
 // An entry in the case that the dictionary gives it, beside its letters.
-data Spelled { letters: List<Letter>, text: lines.Entry }
+data Spelled { letters: List<Letter>, text: Text }
 
 fn modeled_entries(word: [(Letter, Bool)], lists: Lists, dictionary: [Spelled]) -> Text {
   best = modeled_split(word, lists) else return "? {written(word)}"
@@ -269,7 +267,7 @@ test "shows the entries of the model's parts, however the dictionary is spelled 
       text: written(in_random_case(edit rng, letters)),
     })
 
-    var entries: List<lines.Entry> = dictionary.map(entry => entry.text)
+    var entries = dictionary.map(entry => entry.text)
     rng.shuffle(edit entries)
     lexicon = lexicon_with(entries, lists)
     view = View.entries(Spellings(lexicon))

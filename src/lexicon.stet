@@ -83,8 +83,8 @@ pub spec fn Lexicon.search_misses_nothing(self) -> Bool {
 pub fn Lexicon.new(
   take dictionary: List<Entry>,
   links: [Text],
-  drops: [Text] = [],
-  endings: [Text] = [],
+  drops: [Text],
+  endings: [Text],
 ) -> Lexicon {
   claim if succeeds { result.dictionary == old dictionary }
   claim if succeeds { result.link_list == links.map(link => unicode.trim(link)) }

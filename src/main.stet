@@ -70,10 +70,11 @@ fn read_dictionary(path: Path) -> List<Entry> {
   claim never uses files except [io.reader, io.Reader.read_line]
   claim never uses Stdin except [io.Reader.read_line]
 
-  var input = io.reader(path), entries = List<Entry>()
+  var input = io.reader(path), entries = List<Entry>(), line_number = 0
   while input.read_line() is some(line) {
+    line_number += 1
     entry = lines.entry(line) catch damage {
-      fail DamagedDictionary { file: path.display(), line_number: entries.size + 1, damage }
+      fail DamagedDictionary { file: path.display(), line_number, damage }
     }
 
     entries.push(entry)

@@ -1,7 +1,7 @@
-import ./lines { Entry }
+import ./lexicon { lexicon_from }
 
 test "an entry is spelled as the dictionary spells it, whatever case it's asked for in" {
-  lexicon = Lexicon(["Tür", "iPhone", "Straße", "ΟΔΟΣ", lines.entry("\u{a0}New York\t")], [])
+  lexicon = lexicon_from(["Tür", "iPhone", "Straße", "ΟΔΟΣ", "\u{a0}New York\t"])
   spellings = Spellings(lexicon)
   expect spellings.entry_for(each("Tür", "tür", "TÜR")) == "Tür"
   expect spellings.entry_for("IPHONE") == "iPhone"
@@ -12,8 +12,8 @@ test "an entry is spelled as the dictionary spells it, whatever case it's asked 
 
 fn expect_to_beat(winner: Str, loser: Str) {
   for text in [winner, loser] {
-    expect Spellings(Lexicon([winner, loser], [])).entry_for(text) == winner
-    expect Spellings(Lexicon([loser, winner], [])).entry_for(text) == winner
+    expect Spellings(lexicon_from([winner, loser])).entry_for(text) == winner
+    expect Spellings(lexicon_from([loser, winner])).entry_for(text) == winner
   }
 }
 
@@ -36,8 +36,8 @@ test "otherwise the first by code points is kept, in either order" {
 }
 
 test "entries that differ in more than case stay apart" {
-  entries: List<Entry> = ["Maße", "Masse", "I", "ı", "t\u{fc}r", "tu\u{308}r"]
-  lexicon = Lexicon(entries, [])
+  entries: List<Text> = ["Maße", "Masse", "I", "ı", "t\u{fc}r", "tu\u{308}r"]
+  lexicon = lexicon_from(entries)
   spellings = Spellings(lexicon)
   for entry in entries { expect spellings.entry_for(entry) == entry }
 }
