@@ -1,5 +1,7 @@
 // Shows a split as just the dictionary's entries for its parts, with tabs between them.
+import unicode
 import ./lexicon { Lexicon }
+import ./lines { Entry }
 import ./rules { Segment, is_part }
 import ./spellings { Spellings, hides_ordinary_spelling, spelling_of }
 
@@ -24,14 +26,21 @@ pub fn write(segments: [Segment], spellings: Spellings) -> Text {
 }
 
 // Returns the dictionary's entry for a whole or shortened part.
-fn entry_for(part: Segment, spellings: Spellings) -> Text {
+fn entry_for(part: Segment, spellings: Spellings) -> Entry {
   proved require part.kind.is_part and spellings.lexicon.lists(part.kind, part.text)
   claim result == entry_of(part, spellings.lexicon)
   claim result.size > 0 and spellings.lexicon.dictionary.has(result)
   claim not hides_ordinary_spelling(result, spellings.lexicon.dictionary)
 
   dropped = if part.kind is :shortened { spellings.lexicon.dropped_from(part.text) } else { "" }
-  spellings.entry_for("{part.text}{dropped}")
+  restored = "{part.text}{dropped}"
+
+  // The lexicon lists the part, so with its letters put back it's an entry, and isn't blank.
+  prove restored.size > 0 and any entry in spellings.lexicon.dictionary {
+    unicode.folded(entry) == unicode.folded(restored)
+  }
+
+  spellings.entry_for(restored)
 }
 
 // What `write` has to give.

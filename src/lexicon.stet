@@ -32,6 +32,9 @@ pub type Lexicon {
   claim has_stems_of(@dropped, @parts.texts, @drop_list)
   claim every stem: Text { @stems.texts.has(stem) == @dropped.has(stem) }
 
+  // Dropped letters are the end of an entry, whatever the list holds, so they're safe to show.
+  claim every _, item in @dropped { not item.has('\n') }
+
 // Whether `text` is a whole or shortened part, or a link or an ending on its list, whatever its
 // case.
 pub spec fn Lexicon.lists(self, kind: Kind, text: [u8]) -> Bool {
@@ -114,6 +117,9 @@ pub fn Lexicon.new(
 // multi_search's own `ignore_case` only knows ASCII, so both entries and words are folded here.
 fn needles_for(entries: [Str]) -> Needles {
   claim if succeeds { are_needles_for(result.texts, entries) }
+  claim if succeeds and (every entry in entries { not entry.has('\n') }) {
+    every text in result.texts { not text.has('\n') }
+  }
 
   var folded = entries.map(entry => unicode.fold_simple(entry))
   folded.retain(entry => not entry.is_empty())
@@ -122,7 +128,9 @@ fn needles_for(entries: [Str]) -> Needles {
 
 // Returns the stems of the folded `entries`, each with the first of `drops` that restores it.
 fn shorten(entries: [Text], drops: [Str]) -> Map<Text, Text> {
+  proved require every entry in entries { not entry.has('\n') }
   claim has_stems_of(result, entries, drops)
+  claim every _, item in result { not item.has('\n') }
 
   var dropped = Map<Text, Text>()
   for at, item in drops {
@@ -146,8 +154,6 @@ fn shorten(entries: [Text], drops: [Str]) -> Map<Text, Text> {
 pub fn Lexicon.dropped_from(self, text: Str) -> Str {
   proved require @lists(:shortened, text)
   claim @first_restorer(text) == some(result)
-
-  // The letters are the end of an entry, whatever the list holds.
   claim not result.has('\n')
 
   proof shortened_is_stem(self, text)

@@ -1,9 +1,10 @@
 // Finds how the dictionary spells an entry, given its letters in any case.
 import unicode
 import ./lexicon { Lexicon }
+import ./lines { Entry }
 
 // An index of one lexicon's entries. It's apart from the lexicon because only `--entries` needs it.
-pub type Spellings { pub readonly lexicon: read Lexicon, by_folded: Map<Text, Text> }
+pub type Spellings { pub readonly lexicon: read Lexicon, by_folded: Map<Text, Entry> }
   claim has_spellings_of(@by_folded, @lexicon.dictionary)
 
 // "ª" and "ʰ" don't count, since they stay as they are in a word that's written in capitals.
@@ -38,7 +39,7 @@ spec fn is_spelling_of(entry: Str, text: [u8], dictionary: [Str]) -> Bool {
 
 // Whether `by_folded` has just entries under their folded text, and for each entry, one that's as
 // good.
-spec fn has_spellings_of(by_folded: Map<Text, Text>, entries: [Str]) -> Bool {
+spec fn has_spellings_of(by_folded: Map<Text, Entry>, entries: [Str]) -> Bool {
   (every folded, kept in by_folded { entries.has(kept) and folded.bytes == unicode.folded(kept) })
     and every entry in entries {
       any folded, kept in by_folded {
@@ -58,7 +59,7 @@ fn rank(entry: Str) -> (Bool, Str) {
 pub fn Spellings.new(lexicon: Lexicon) -> Spellings {
   claim identical(result.lexicon, lexicon)
 
-  var by_folded = Map<Text, Text>()
+  var by_folded = Map<Text, Entry>()
   for at, entry in lexicon.dictionary {
     invariant has_spellings_of(by_folded, lexicon.dictionary[..at])
 
@@ -70,7 +71,7 @@ pub fn Spellings.new(lexicon: Lexicon) -> Spellings {
   Spellings { lexicon, by_folded }
 }
 
-pub fn Spellings.entry_for(self, text: Str) -> Str {
+pub fn Spellings.entry_for(self, text: Str) -> read Entry {
   proved require any entry in @lexicon.dictionary { unicode.folded(entry) == unicode.folded(text) }
   claim spelling_of(text, @lexicon.dictionary) == some(result)
   claim @lexicon.dictionary.has(result) and unicode.folded(result) == unicode.folded(text)
