@@ -17,6 +17,10 @@ pub const marker: Str = "? "
 pub type View = segments(read Lexicon) | entries(Spellings)
 
 pub fn View.lexicon(self) -> read Lexicon {
+  // The claims below rely on this function too.
+  claim if self is :segments(own) { identical(result, own) }
+  claim if self is :entries(spellings) { identical(result, spellings.lexicon) }
+
   match self {
     :segments(lexicon) => lexicon
     :entries(spellings) => spellings.lexicon
