@@ -18,17 +18,19 @@ None.
 12. If I cut a split word's `--entries` line at its tabs, I get only whole entries of my dictionary, letter for letter and in the same case. One has no lowercase letter only if my dictionaries have no spelling of it that has one.
 
 ## Other rules
-- The items of `--links`, `--drop` and `--endings` are all read in one way, and none can contain a comma. A list that isn't UTF-8 is refused before any word is split. If several aren't, the message names the first of those three options.
+- The items of `--links`, `--drop` and `--endings` are all read in one way, and none can contain a comma. Only a list of links is refused for beginning with "=". A list that isn't UTF-8 is refused before any word is split. If several aren't, the message names the first of those three options.
 - Whitespace around a word, an entry or a list's item is dropped. Whitespace inside one counts as a letter.
 - Blank or repeated entries and items are ignored, and a blank line of words gets a blank line back.
 - Byte-order marks at the very start of a line are dropped before the whitespace is, so a line with nothing else on it is blank. Elsewhere in a word, and anywhere in a list's item, a mark counts as a letter.
+- Only a dictionary is refused for a NUL, a tab, a CR or a mark. Words and the items of the lists may hold them.
 - A line of words that isn't UTF-8 comes back with its whitespace and its marks, except for one mark at the very start of the input.
 - Lines may end with LF or CR LF. A file's last line needs no line ending. Output lines end with LF.
 - If several things are wrong with the dictionaries, only the first is reported: the first file in the order given, its first bad line, and the first NUL, tab, CR or mark in that entry. A line that isn't UTF-8 is reported as that, whatever else it holds.
 - A dictionary that's too large is refused before any word is split, and the message names all of its files. Only whole entries count toward the 4 GB, and not shortened ones.
 - A lowercase letter is one in Unicode's category Ll, so "ª" and "ⅷ" don't count. "ß" does, so `--entries` shows "STRAßE" if it's listed beside "Straße".
-- If splits also tie on the first part, the one with the fewest linking letters after that part wins, and the rest of the word is chosen by the same rules. The order of the links and the endings never matters, and that of `--drop` only decides which dropped letters are shown.
+- The order of the links and the endings never matters, and that of `--drop` only decides which dropped letters are shown, and so which entry `--entries` shows.
 - An entry may be both a part and a link. Where it stands between two parts it's a link, since that makes fewer parts. Likewise, an entry that's also an ending is an ending after the last part.
-- Case is compared by Unicode's simple folding. The three letters that a shortened part must keep are code points, so a combining mark or a space inside it counts as one.
+- Case is compared by Unicode's simple folding.
+- A shortened part lacks just one item of `--drop`. The three letters that it must keep are code points, so a combining mark or a space inside it counts as one.
 - If `--help` can't be written, the exit code is 101.
 - With `-d /dev/stdin`, the words have to come from a file. Otherwise the dictionary uses up a pipe, and no words are left.

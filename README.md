@@ -1,27 +1,39 @@
 # decompound
 
-Splits compound words into the parts in your dictionary, allowing linking letters between them. If you list them, parts may also drop letters, and the word may have an ending. It picks the split with the fewest parts, then the fewest such changes, and then the longest first part.
+Languages like German glue words together, so a search for "Wahl" misses "Stadtratswahl". decompound splits such compounds into the parts in your dictionary, for a search indexer or a spelling tool to use.
 
-Build it with `stet release -o out/decompound`. Then:
+## Splitting words
 
+Build the tool, and give it a dictionary with one part on each line. `-l` lists the linking letters that may stand between two parts.
+
+    $ stet release -o out/decompound
     $ printf 'Stadt\nRat\nWahl\nwach\nWachs\nStube\nTube\n' > parts.txt
     $ printf 'Stadtratswahl\nWachstube\nStadtpark\n' | out/decompound -d parts.txt -l s,en
     Stadt + rat + (s) + wahl
     Wachs + tube
     ? Stadtpark
 
-A dictionary of base forms needs `--drop` and `--endings` too:
+Each line gets one line back. Case is ignored, and the parts keep the word's own spelling. Links are in parentheses, and a word that can't be split is marked with `? `.
+
+The split with the fewest parts wins, so a word that's in the dictionary comes back whole. A tie goes to the longest first part.
+
+### If your dictionary has only base forms
+
+`--drop` lists the letters that a part may lose at its end, which are shown in square brackets. `--endings` lists those that may follow the last part, which are shown in braces.
 
     $ printf 'Schule\nHof\nHilfe\nMittel\nHaus\nTür\nBau\nFirma\n' > nouns.txt
-    $ printf 'Schulhof\nHilfsmittel\nHaustüren\nBaufirmen\nHäuser\n' |
+    $ printf 'Schulhof\nHilfsmittel\nHaustüren\nBaufirmen\n' |
         out/decompound -d nouns.txt -l s --drop e,a --endings en,er
     Schul[e] + hof
     Hilf[e] + (s) + mittel
     Haus + tür + {en}
     Bau + firm[a] + {en}
-    ? Häuser
 
-For an indexer, `--entries` shows just the dictionary's entries, with a tab between them:
+Each shortened part is one change, and so is an ending. Of the splits with the fewest parts, one with the fewest changes wins, and only then does the first part's length count.
+
+### If you're feeding an indexer
+
+`--entries` shows just the dictionary's entry for each part, with tabs between them.
 
     $ printf 'Schulhof\nHilfsmittel\nHAUSTÜREN\nHäuser\n' |
         out/decompound -d nouns.txt -l s --drop e,a --endings en,er --entries
@@ -30,42 +42,40 @@ For an indexer, `--entries` shows just the dictionary's entries, with a tab betw
     Haus	Tür
     ? Häuser
 
-## Using it
+## Options and exit codes
 
     decompound --dictionary FILE [--dictionary FILE]... [--links LIST] [--drop LIST] [--endings LIST] [--entries] [WORDS]
 
-- `-d`, `--dictionary`: a UTF-8 file with one part on each line. Give it at least once. The entries of all the files make one dictionary, whatever their order.
-- `-l`, `--links`: the letter sequences that may join two parts, with commas between them. It can be repeated. There are none by default. A list that begins with `=` is refused, so write `-l s,en`, `-ls,en` or `--links=s,en`, and not `-l=s,en`. `=` can still be a link after a comma, as in `-l s,=` or `-l ,=`.
-- `--drop`: the letters that an entry may lose at its end, listed in the same way. Such a shortened part lacks just one item of the list, keeps at least three letters, and never ends the word. If several items would restore an entry, the first that you listed is shown, as you spelled it.
-- `--endings`: the letters that may follow the last part, listed in the same way. A word has one ending at most, and never after a link.
-- `--entries`: show each part as its dictionary entry, and nothing else of the split. It takes no value.
-- `WORDS`: a UTF-8 file with one word on each line. Without it, or with `-`, words are read from standard input and answered as they arrive.
+- `-d` or `--dictionary` names a UTF-8 file of parts. If you repeat it, the files make one dictionary.
+- `-l` or `--links`, `--drop` and `--endings` each take a list with commas between its items, and may be repeated. The lists are empty by default.
+- `WORDS` is a UTF-8 file with one word on each line. Without it, or with `-`, words are read from standard input and answered as they arrive.
 
-Each line gets one line back. Without `--entries`, parts keep the word's own spelling, dropped letters follow their part in square brackets, links are in parentheses, an ending is in braces, and a word that can't be split is printed after `? `. Case is ignored in any alphabet, letter for letter and with no rules for a particular language, so "SS" doesn't match "ß", and Turkish "I" doesn't match "ı". If you need both "Fußball" and "FUSSBALL" split, add "Fuss" beside "Fuß" in the dictionary. A word that's in the dictionary itself comes back whole, as one part.
+The exit code is 0 even if some words can't be split. It's 1 if a word isn't UTF-8, in which case that line is reported and marked, and the rest are still split. It's 2 for a wrong option, a file that can't be read, a refused dictionary, or answers that can't be written. If the reader of a pipe goes away, as with `| head`, the tool ends quietly with 141.
 
-Text isn't normalized. If the dictionary writes "Tür" with "u" and a combining mark, a "Haustür" with an ordinary "ü" is marked, though the two look the same, and so it is the other way around. So bring the dictionaries, the three lists and the words to one normal form first, such as NFC.
+## Limits
 
-Each shortened part is one change, and so is an ending. Changes only count between splits with equally few parts, so "Tagebuch" stays `Tag + (e) + buch` and doesn't become `Tage[n] + buch`. A part's length is that of its letters in the word. The two lists change a word's answer only if it was marked without them, or now has fewer parts.
+### The command line
+- Each dictionary needs its own `-d`, so `-d *.txt` takes a second file for the words.
+- A list of links can't begin with `=`, so write `-l s,en` or `--links=s,en`, and not `-l=s,en`. To list `=` as a link, put it after a comma.
 
-Letters that change inside a part, as from "Haus" to "Häuser", aren't handled. Nor does the tool know which entry really takes which ending, or drops which letters, so above it would also split "Hofen" as `Hof + {en}`.
+### Dictionaries
+- A dictionary is refused if a line isn't UTF-8, or has a NUL, a tab, a CR or a byte-order mark inside its entry. The message names the file and the line, and no word is split. That catches a column after a tab, lines that end in CR alone, and most UTF-16.
+- Other encodings aren't guessed at. A file in one that passes that rule is read as UTF-8, and its entries won't match.
+- Other columns aren't guessed at either, since "km/h" and "New York" are good entries. A line like "Stadt/N" or "Stadt 12" doesn't match "Stadt", so cut such columns off first.
 
-The lines of output aren't escaped, so without `--entries` they can be ambiguous if an entry, a link or an ending has a `+`, a parenthesis, a square bracket or a brace in it, or an entry begins with `?`. Then "A + B" may be one part or two, "(s)" a part or a link, "Schul[e]" a whole part or a shortened one, "{en}" a part or an ending, and "? A" a part or a marked word. Without such entries, links and endings, each line can be read in just one way.
+### Letters
+- Case is ignored letter for letter, with no rules for a particular language. "SS" doesn't match "ß", so list "Fuss" beside "Fuß" if you need "FUSSBALL" split. Greek capitals without their accents don't match an entry that has accents. Turkish "I" doesn't match "ı", and "i" doesn't match "İ".
+- Text isn't normalized, so "ü" doesn't match "u" with a combining mark. Bring the dictionaries, the lists and the words to one normal form first, such as NFC.
+- A soft hyphen or a zero-width space counts as a letter, so it can get an ordinary-looking word marked.
+- Letters that change inside a part, as from "Haus" to "Häuser", aren't handled.
+- The tool doesn't know which entry really takes which ending or drops which letters, so above it would also split "Hofen" as `Hof + {en}`.
 
-With `--entries`, the split is the same, but its line has one entry for each part, in the word's order, with a single tab between them. Each is spelled as the dictionary spells it, whatever the case of the word, and without its leading byte-order marks or the whitespace around it. A shortened part is shown as the entry that its dropped letters restore, and links and the ending are left out, so the line needn't spell the word. Marked words, blank lines, messages and exit codes are the same as without the option. Each tab in a split word's line stands between two whole entries. Nothing is escaped here either, so an entry that begins with `?` can make a line look like a marked word.
+### Output
+- Nothing is escaped. A line can be ambiguous if an entry, a link or an ending has a `+`, a parenthesis, a square bracket or a brace in it, or if an entry begins with `?`. Only the last of those matters with `--entries`.
+- If entries differ only in case, `--entries` can't know which was meant. It always shows the same one, so with both listed, the verb "essen" is shown as "Essen", and the name "MIT" as "mit".
 
-Of entries that differ only in case, one that has a lowercase letter, in any alphabet, beats one that has none. Otherwise the one that sorts first by Unicode code points is shown. So "Essen" beats both "ESSEN" and "essen", and "mit" beats "MIT". An entry that's only listed in capitals, like "EU", is shown that way. The word's own case has no say, and the tool can't know which entry was meant: with both listed, the verb "essen" is shown as "Essen", and the name "MIT" as "mit".
-
-Byte-order marks at the very start of a line are dropped, in dictionaries and in words, so lists that each begin with one can be joined. A dictionary is refused if a line isn't UTF-8, or if an entry, without its leading marks and the whitespace around it, still holds a NUL, a tab, a CR or a byte-order mark. No word is split then, and the message names the file, its first such line and what was found:
-
-    decompound: "old-mac.txt": line 1 of the dictionary has a CR in its entry
-
-That catches a column after a tab, lines that end in CR alone, and most UTF-16. Other encodings aren't guessed at, so a file in one that happens to pass this rule is read as UTF-8, and its entries won't match. Words and the items of the three lists aren't refused for a NUL, a tab, a CR or a mark.
-
-Other columns aren't guessed at either, since "km/h" and "New York" are good entries. A line like "Stadt/N" or "Stadt 12" is taken whole, and doesn't match "Stadt", so cut such columns off first.
-
-The exit code is 0 even if some words can't be split. It's 1 if a word isn't UTF-8: that line is reported and marked, and the rest are still split. It's 2 for a wrong option, a file that can't be read, a dictionary that's refused, or answers that can't be written. If the reader of a pipe goes away, as with `| head`, the tool ends quietly with 141.
-
-A dictionary of 400,000 parts has taken from 350 MB to 2.7 GB of memory. It takes more the longer its entries are in bytes, and the more alphabets they use. These were measured at about that size, and the random entries had 4 to 12 letters:
+### Memory and time
+A dictionary of 400,000 parts has taken from 350 MB to 2.7 GB. It takes more the longer its entries are in bytes, and the more alphabets they use. These were measured at about that size, and the random entries had 4 to 12 letters:
 
 | Entries | Memory | Loading | Loading and a million words |
 |-|-:|-:|-:|
@@ -77,43 +87,42 @@ A dictionary of 400,000 parts has taken from 350 MB to 2.7 GB of memory. It take
 | Random Thai letters | 1.4 GB | 3 s | 16 s |
 | Random Korean syllables | 2.7 GB | 5 s | 21 s |
 
-A dictionary is refused if searching it would take over 4 GB, counting all of its files together. That limit is on the search tables alone, so the whole tool can take more: 800,000 Korean and Thai entries were accepted, and took 4.5 GB.
+- A dictionary is refused if its search tables would take over 4 GB, counting all of its files. The whole tool can take more: 800,000 Korean and Thai entries were accepted, and took 4.5 GB.
+- A handful of items in `--drop` and `--endings` about doubles those times, and up to doubles the memory. `--entries` adds up to three seconds and about 50 MB.
+- One very long line can take about 150 times its size in memory.
+- A word's time grows with the total length of the parts found in it. So entries that overlap themselves, like a run of 400,000 "a"s, can make one huge word take seconds.
 
-A handful of items in `--drop` and `--endings` about doubles those times, and up to doubles the memory, depending on how many entries can be shortened. `--entries` adds up to three seconds and about 50 MB. A word's time grows with the total length of all the parts found in it, so entries that overlap themselves, like a run of 400,000 "a"s, can make one huge word take seconds.
+NOTES.md has the rules for rarer cases.
 
 ## What's proved
-These hold for every word and dictionary, and all lists of links, letters to drop and endings:
-- An answer is either a split, or `? ` and the unchanged word. A word with no valid split is always marked.
-- A split's parts, links and ending, in order and without the dropped letters, spell exactly the word, and are written as shown above.
-- Each link has a part on both sides. An ending comes straight after a part, and ends the word. A shortened part keeps at least three characters, and never ends the word.
-- Every part, with any dropped letters put back, is in the dictionary, and those letters, every link and any ending are on their lists, ignoring case. This is checked on every word: if the search reports a match that isn't there, the tool stops.
-- The dropped letters that are shown are the first item of the list that restores an entry, spelled as it's listed.
-- With `--entries`, a split word's line has only entries of the dictionary, letter for letter and in the same case, with tabs between them. No tab stands anywhere else in that line.
-- With and without `--entries`, the same words are marked, and the entries are those of the same parts, in the same order. A shortened part's entry is the one that its dropped letters restore.
-- `--entries` shows an entry with no lowercase letter only if the dictionary has no spelling of it that has one. Of the spellings that this leaves, it shows the one that sorts first, whatever their order.
-- Each line that's read gets one answer before the next is read, until the input ends or reading or writing fails. The answer is the one for that line, and has no line feed in it.
-- No word is split until every dictionary that's named has been read to its end. The splitting code is given every entry that was read, and no others.
-- A dictionary's line is refused if it isn't UTF-8, or if its entry holds a NUL, a tab, a CR or a byte-order mark, and for no other reason. No word is split then.
-- Byte-order marks at the start of a line of UTF-8 never change the word or the entry that's taken from it.
-- No index, offset or count in this program's own code goes out of range, unless the count of lines passes 2^63.
+These hold for every word, dictionary and list:
+- An answer is either a split, written as shown above, or the unchanged word with its marker. A word with no valid split is always marked.
+- A split's parts, links and ending, without the dropped letters, spell exactly the word.
+- Each link has a part on both sides. An ending follows a part and ends the word. A shortened part keeps at least three characters, and never ends the word.
+- The dropped letters that are shown are the first item of `--drop` that restores an entry, spelled as it's listed.
+- Every part, with any dropped letters put back, is in the dictionary, and every link and ending is on its list, ignoring case. This is checked on every word: if the search reports a match that isn't there, the tool stops.
+- `--entries` marks the same words, and shows the entries of the same parts in the same order. Cutting a split word's line at its tabs gives only whole entries, spelled as the dictionary spells them.
+- Of entries that differ only in case, `--entries` shows one with a lowercase letter if there is one, and of those left, the first by code points.
+- Each line that's read gets its own answer, with no line feed in it, before the next is read, until the input ends or reading or writing fails.
+- No word is split until every dictionary has been read to its end, and then it's by just their entries. A line of one is refused just if it isn't UTF-8, or its entry holds a NUL, a tab, a CR or a byte-order mark.
+- Byte-order marks at the start of a line of UTF-8 never change its word or its entry.
+- No index, offset or count in this program's own code goes out of range, unless a file has 2^63 lines.
 
-The next four are proved only on the assumption that the search finds every part, link and ending that occurs in a word. The search is src/search.stet and the library multi_search, and that assumption is only tested.
+The next four assume that the search finds every part, link and ending in a word, which is only tested:
 - A word is marked only if it has no valid split.
 - No valid split has fewer parts than the chosen one. None with as few has fewer changes, and none with as few of both has a longer first part.
 - If splits still tie, the first place where they differ decides: no link beats a link, a shorter link beats a longer one, and a longer part beats a shorter one.
 - `--drop` and `--endings` change a word's answer only if it was marked without them, or now has fewer parts.
 
-In all of these rules, the lists are the ones that the splitting code is given. That they're the ones you typed after `--links`, `--drop` and `--endings`, with or without `--entries`, is only tested. So are cutting the files into lines and printing the answers. "Case", "lowercase letter" and "whitespace" mean what Stet's unicode library says. Nothing is proved about time or memory.
+"Case", "lowercase letter" and "whitespace" mean what Stet's unicode library says. Nothing is proved about time or memory.
 
 ## What's only tested
-- That the search misses no match. It's compared with trying each entry at each offset, for small and large sets of entries.
-- That each match is found only once, however often its entry is repeated.
-- Which letters differ only in case, which are lowercase, and that text isn't normalized.
-- That a dictionary with no bad line is accepted, unless it's too large.
-- That several dictionaries give the very same answers as one with all their entries, in any order, even where splits tie.
-- That a refusal names the right file, the first bad line and what was found there.
-- Reading the options, refusing a list of links that begins with `=`, and getting each list and the file of words to the splitting code.
-- Cutting the dictionaries and the words into lines, and printing each answer with its line feed and nothing else.
-- Exit codes, including those for answers that can't be written and for a dictionary that's too large, and large inputs.
+- The search finds every match, and finds it once. It's compared with trying each entry at each offset.
+- The options are read rightly, and the splitting code gets the lists and the words that you gave.
+- Files are cut into lines rightly, and each answer is printed with its line feed and nothing else.
+- Letters match, and count as lowercase, as this page says.
+- A dictionary with no bad line is accepted unless it's too large, and a refusal names the right file, line and cause.
+- Several dictionaries give the very same answers as one with all their entries, in any order.
+- The exit codes are those above, and large inputs get the right answers.
 
-Whole answers, with and without `--entries`, are also compared with a model that tries every split.
+Whole answers, with and without `--entries`, are also compared with a model that tries every split. `stet prove --thorough` and `stet test --thorough --scripts` run all of these checks.
