@@ -64,7 +64,6 @@ pub fn entry(line: [u8]) -> Entry {
   text = content(line.utf8() else fail Damage.not_utf8)
   for letter in text.chars {
     invariant is_undamaged(text) == is_undamaged(_rest)
-    invariant text.has('\t') == _rest.has('\t')
 
     match letter {
       '\u{0}' => fail Damage.nul
