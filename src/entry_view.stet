@@ -1,6 +1,6 @@
 // Shows a split as just the dictionary's entries for its parts, with tabs between them.
 import unicode
-import ./lexicon { Lexicon }
+import ./lexicon { Lexicon, folded_is_text }
 import ./lines { Entry }
 import ./rules { Segment, is_part }
 import ./spellings { Spellings, hides_ordinary_spelling, spelling_of }
@@ -40,7 +40,15 @@ fn entry_for(part: Segment, spellings: Spellings) -> Entry {
     unicode.folded(entry) == unicode.folded(restored)
   }
 
-  spellings.entry_for(restored)
+  found = spellings.entry_for(restored)
+
+  // Only a blank text folds to a blank one.
+  prove found.size > 0 by {
+    folded_is_text(restored)
+    folded_is_text(found)
+  }
+
+  found
 }
 
 // What `write` has to give.

@@ -99,7 +99,7 @@ spec fn FoldedWord.leads_back(self, span: Span, piece: Piece) -> Bool {
     and @origins[span.end] == piece.end
 }
 
-proof fn folded_is_text(text: [u8]) {
+pub proof fn folded_is_text(text: [u8]) {
   require is_utf8(text)
   claim is_utf8(unicode.folded(text))
   claim (unicode.folded(text).size == 0) == (text.size == 0)
